@@ -11,15 +11,15 @@ pub type Notch = Int where 0 <= it < notch_count
 // Each note lies close to one of the bare plate's own pitches, and is named for its figure.
 pub table Note | title: Str | pitch: F64 {
   halo         | "Halo"     | 9.2
-  star         | "Star"     | 12.7
-  bridge       | "Bridge"   | 20.1
-  compass      | "Compass"  | 35.8
-  well         | "Well"     | 38.9
-  wheel        | "Wheel"    | 53.9
-  arches       | "Arches"   | 59.3
-  rose         | "Rose"     | 74.7
-  ripples      | "Ripples"  | 88.5
-  crown        | "Crown"    | 113.2
+  star         | "Star"     | 12.4
+  bridge       | "Bridge"   | 20.42
+  compass      | "Compass"  | 35.34
+  well         | "Well"     | 38.75
+  wheel        | "Wheel"    | 53.15
+  arches       | "Arches"   | 59.7
+  rose         | "Rose"     | 74.0
+  ripples      | "Ripples"  | 88.15
+  crown        | "Crown"    | 112.25
 }
 
 pub fn note_at(notch: Notch) -> Note { Note.all[notch / notches_per_note] }
