@@ -1,0 +1,115 @@
+// One city as it's being built: its sand, its buildings and its clamps.
+import ../plate/figure { Figure }
+import ../plate/rim { Notch }
+import ../plate/vibration { Load, Weight }
+import ./cities { Building, City, Site }
+import ./footprint { Footprint }
+import ./sand { Grain, Tally }
+
+// What each grain of a building weighs, as a share of the plate's mass.
+const built_grain_mass = 0.000025
+
+pub type Game {
+  pub readonly city: City,
+  pub readonly grains: List<Grain>,
+  // These are in the order that they rose.
+  pub readonly raised: List<Building> = [],
+  // How long the plate has been bowed for.
+  pub readonly ticks: Size = 0,
+}
+  // No grain is ever made or lost.
+  claim @grains.size == @city.sand
+  // A building that stands holds exactly the sand that it needed, and no other holds any.
+  claim every building: Building {
+    sand.built_into(@grains, building) == if @raised.has(building) { building.grains } else { 0 }
+  }
+
+pub fn Game.new(city: City) -> Game { Game { city, grains: sand.poured(city.sand) } }
+
+pub fn Game.tally(self) -> Tally {
+  claim result.loose + result.built + result.spilled == @city.sand
+
+  sand.tally(@grains)
+}
+
+pub fn Game.standing(self) -> List<Site> { sites_among(@city.sites(), @raised) }
+
+fn sites_among(sites: [Site], buildings: [Building]) -> List<Site> {
+  sites.filter(site => buildings.has(site.building))
+}
+
+pub fn Game.waiting(self) -> List<Site> {
+  @city.sites().filter(site => not @raised.has(site.building))
+}
+
+pub fn Game.walls(self) -> List<Footprint> { @standing().map(site => site.footprint) }
+
+pub fn Game.is_finished(self) -> Bool { @waiting().is_empty() }
+
+// How many more grains can be spilled. Below zero, there are too few left to finish the city.
+pub fn Game.spare(self) -> Int {
+  @tally().loose - @waiting().sum(site => site.building.grains)
+}
+
+// Sums of floats depend on their order, so the load is always listed in the same one.
+pub fn Game.load(self, clamps: [Notch]) -> Load {
+  weights = @standing().map(site => {
+    Weight { at: site.footprint.center, mass: F64(site.building.grains) * built_grain_mass }
+  })
+
+  Load { weights, clamps: clamps.sorted() }
+}
+
+pub fn Game.figure(self, bow: Notch, clamps: [Notch]) -> Figure { Figure(bow, @load(clamps)) }
+
+// A figure doesn't depend on the sand, on earlier strokes, or on which building rose first.
+pub proof fn same_bowing_gives_same_figure(a: Game, b: Game, bow: Notch, clamps: [Notch]) {
+  require a.city == b.city
+  require every building: Building { a.raised.has(building) == b.raised.has(building) }
+  claim if a.figure(bow, clamps) returns figure {
+    if b.figure(bow, clamps) returns other { identical(figure, other) }
+  }
+
+  same_sites_among(a.city.sites(), a.raised, b.raised)
+}
+
+proof fn same_sites_among(sites: [Site], a: [Building], b: [Building]) {
+  require every building: Building { a.has(building) == b.has(building) }
+  claim identical(sites_among(sites, a), sites_among(sites, b))
+
+  if not sites.is_empty() { same_sites_among(sites[..sites.size - 1], a, b) }
+}
+
+pub fn Game.shake(edit self, figure: Figure, ticks: Size) {
+  claim @city == old @city and @raised == old @raised
+  claim every i, grain in old @grains { grain.fate == :loose or identical(@grains[i], grain) }
+
+  walls = @walls()
+  for _ in 0..ticks {
+    sand.shake(edit @grains, figure, walls, @ticks)
+    @ticks += 1
+  }
+}
+
+// The bow has lifted and the sand is at rest, so each building that has enough of it rises.
+pub fn Game.settle(edit self) -> ignorable List<Building> {
+  var risen = List<Building>()
+  for site in @waiting() {
+    if @raise(site) { risen.push(site.building) }
+  }
+
+  risen
+}
+
+fn Game.raise(edit self, site: Site) -> Bool {
+  spec has_enough =
+    (old @grains).count(grain => grain.lies_on(site.footprint)) >= site.building.grains
+  claim result == (has_enough and not (old @raised).has(site.building))
+  claim if result { @raised == old @raised + [site.building] } else { identical(self, old self) }
+
+  if @raised.has(site.building) { return false }
+  if sand.lying_on(@grains, site.footprint) < site.building.grains { return false }
+  sand.build_in(edit @grains, site)
+  @raised.push(site.building)
+  true
+}

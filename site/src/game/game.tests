@@ -1,0 +1,45 @@
+import ../plate/rim { Note }
+
+test "nothing rises from sand that has only been poured" {
+  var game = Game(each(City.all))
+  expect game.settle().is_empty()
+}
+
+test "the Halo raises Aubade's colonnade, once" {
+  var game = Game(:aubade)
+  game.shake(game.figure(Note.halo.middle(), []), 150)
+  expect game.raised.is_empty()
+  expect game.settle() == [Building.colonnade]
+  expect game.settle().is_empty()
+  expect game.tally() == Tally { loose: 5350, built: 650, spilled: 0 }
+  expect game.spare() == 3940
+}
+
+test "a stroke moves the sand the same way, however it's divided into frames" {
+  var whole = Game(:aubade), pieces = Game(:aubade)
+  figure = whole.figure(40, [])
+  whole.shake(figure, 10)
+  for ticks in [1, 0, 6, 3] { pieces.shake(figure, ticks) }
+  expect whole == pieces
+}
+
+test "every building warps every note's figure" {
+  bare = Game(each(City.all))
+  for site in bare.city.sites() {
+    var game = Game {
+      ..bare,
+      grains: List.filled(bare.city.sand, Grain { at: site.footprint.center }),
+    }
+
+    expect game.settle() == [site.building]
+    for note in Note.all {
+      expect game.figure(note.middle(), []) != bare.figure(note.middle(), [])
+    }
+  }
+}
+
+test "it doesn't matter which clamp was set first" {
+  game = Game(:aubade)
+  expect game.figure(50, [10, 80]) == game.figure(50, [80, 10])
+  expect game.figure(50, [10, 80]) != game.figure(50, [10])
+}
