@@ -1,0 +1,42 @@
+import ./cities { City }
+
+// Follows one piece of advice, until a building rises and so puts the rest of it out of date.
+fn follow(edit game: Game, advice: Advice) {
+  for notch in advice.notches {
+    expect rim.is_clear(notch, advice.clamps)
+    game.shake(game.figure(notch, advice.clamps), stroke_ticks)
+    if not game.settle().is_empty() { return }
+  }
+}
+
+fn finish(edit game: Game, take clamps: List<Notch>) {
+  for _ in 0..40 {
+    advice = advise(game, clamps) else return
+    follow(edit game, advice)
+    clamps = advice.clamps
+  }
+}
+
+// Nothing here is left to chance, and a player can make each of these strokes. So one success shows
+// that a city can be finished.
+test "every city can be finished with the sand provided" {
+  set_time_limit(5m)
+  var game = Game(each(City.all))
+  finish(edit game, [])
+  expect game.raised.size == game.city.sites().size
+  expect game.tally().built == game.city.sites().sum(site => site.building.grains)
+  expect advise(game, []) is none
+}
+
+test "the architect can finish a city that someone else has muddled" {
+  set_time_limit(5m)
+  var game = Game(each(City.all))
+  clamps: List<Notch> = [20, 71]
+  for notch in [115, 33, 90, 8, 60, 101] {
+    game.shake(game.figure(notch, clamps), 45)
+    game.settle()
+  }
+
+  finish(edit game, clamps)
+  expect game.is_finished()
+}
