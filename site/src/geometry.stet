@@ -1,5 +1,6 @@
 // Lengths are in plate radii. The origin is the middle of the plate's face, x runs east, y runs
 // north and z runs up. Angles are in radians, counterclockwise from east.
+import math { tau }
 import vectors
 
 pub type Point = vectors.Vec2<F64>
@@ -12,3 +13,24 @@ pub fn polar(radius: F64, angle: F64) -> Point { point(radius * angle.cos(), rad
 pub fn angle_of(at: Point) -> F64 { at.y.atan2(at.x) }
 
 pub fn mix(from: F64, to: F64, share: F64) -> F64 { from + (to - from) * share }
+
+pub fn lifted(at: Point, height: F64) -> Point3 { Point3 { x: at.x, y: at.y, z: height } }
+
+pub fn level(outline: [Point], height: F64) -> List<Point3> {
+  outline.map(at => lifted(at, height))
+}
+
+// This and `rectangle` run counterclockwise.
+pub fn circle(center: Point, radius: F64, sides: Size = 96) -> List<Point> {
+  List.filled_by(sides, side => center + polar(radius, tau * F64(side) / F64(sides)))
+}
+
+pub fn rectangle(center: Point, half_width: F64, half_depth: F64, turn: F64 = 0.0) -> List<Point> {
+  corners = [point(-1.0, -1.0), point(1.0, -1.0), point(1.0, 1.0), point(-1.0, 1.0)]
+  corners.map(corner => center + (corner * point(half_width, half_depth)).rotate(polar(1.0, turn)))
+}
+
+// Points along part of a circle round the plate's middle, including both ends.
+pub fn arc(radius: F64, from: F64, to: F64) -> List<Point> {
+  List.filled_by(13, step => polar(radius, mix(from, to, F64(step) / 12.0)))
+}

@@ -1,6 +1,5 @@
 // The outline that's pencilled on the plate for one building.
-import math { tau }
-import ../geometry { Point, angle_of, mix, point, polar }
+import ../geometry { Point, angle_of, circle, mix, point, polar }
 
 // An oblong's length lies across the line to the plate's middle. A crescent is an oblong that's
 // bent round the middle.
@@ -79,7 +78,7 @@ pub fn Footprint.pushed_out(self, at: Point, margin: F64) -> Point {
 // Points round the footprint, counterclockwise and `margin` outside it.
 pub fn Footprint.outline(self, margin: F64 = 0.0) -> List<Point> {
   own = match @shape {
-    :disc(radius) => List.filled_by(40, step => polar(radius + margin, tau * F64(step) / 40.0))
+    :disc(radius) => circle(point(0.0, 0.0), radius + margin, sides: 40)
     :oblong(half_length, half_depth) | :crescent(half_length, half_depth) => {
       (right, back) = (half_length + margin, half_depth + margin)
       front = List.filled_by(13, step => point(mix(-right, right, F64(step) / 12.0), -back))

@@ -1,0 +1,45 @@
+// The plate itself, and the plan that's pencilled on it.
+import browser
+import ../game/cities { City, Site }
+import ../geometry { circle, level, lifted, point }
+import ./desk
+import ./painter { Painter, shadow_fall }
+
+const thickness = 0.024
+const face = circle(point(0.0, 0.0), 1.0)
+
+// Each city has a metal of its own, which is given as its color in the lamp's glare and out of it.
+table colors_of(city: City) -> (Str, Str) {
+  :aubade    => ("#4c6478", "#1d2935")
+  :cantilena => ("#43695f", "#182b29")
+  :carillon  => ("#6b4a4c", "#2a1c22")
+}
+
+pub fn draw(painter: Painter, city: City) {
+  for blur in 0..4 {
+    shadow = circle(shadow_fall * 0.04, 1.0 + 0.012 * F64(blur))
+    painter.fill(level(shadow, desk.height), "#1a0f0622")
+  }
+
+  painter.fill(level(face, -thickness), "#7d6536")
+
+  (bright, dark) = colors_of(city)
+  glare = lifted(point(-0.4, 0.35), 0.0)
+  (at, reach) = (painter.camera.pixel_of(glare), 1.5 * painter.camera.scale_at(glare))
+  sheen = painter.pen.create_radial_gradient(at.x, at.y, 0, at.x, at.y, reach)
+  sheen.add_color_stop(0, bright)
+  sheen.add_color_stop(1, dark)
+  painter.pen.fill_style = sheen
+  painter.pen.begin_path()
+  painter.trace(level(face, 0.0))
+  painter.pen.fill()
+  painter.stroke("#d8bd80", 1.5)
+
+  for site in city.sites() { draw_footprint(painter, site) }
+}
+
+fn draw_footprint(painter: Painter, site: Site) {
+  edge = level(site.footprint.outline(), 0.0)
+  painter.fill(edge, "#ffffff14")
+  painter.outline(edge, "#ffffffd0", pixels_wide: 1.4)
+}
