@@ -50,3 +50,69 @@ canvas {
   user-select: none;
   outline-offset: -3px;
 }
+
+canvas.reachable { cursor: pointer }
+
+/* The lamp lights the middle of the table, and leaves its corners in shade. */
+.stage::before {
+  content: "";
+  position: absolute;
+  inset: 0;
+  z-index: 1;
+  background: radial-gradient(ellipse at 47% 45%, #140c0800 52%, #140c08b0 105%);
+  pointer-events: none;
+}
+
+/* The plan and the ledger */
+
+aside h2 {
+  margin: 0 0 8px;
+  color: var(--faint-ink);
+  font: 600 0.7rem/1 var(--font-sans);
+  letter-spacing: 0.12em;
+  text-transform: uppercase;
+}
+
+.buildings {
+  display: grid;
+  gap: 7px;
+  margin: 0;
+  padding: 0;
+  list-style: none;
+}
+
+.buildings li {
+  display: grid;
+  grid-template-columns: 1fr auto;
+  align-items: baseline;
+  gap: 2px 8px;
+  margin: 0;
+}
+
+.name { font: 1.02rem/1.2 var(--serif) }
+.count { color: var(--faint-ink); font-size: 0.8rem; font-variant-numeric: tabular-nums }
+.bar { display: flex; grid-column: 1 / -1; height: 4px; background: #e0d6bf }
+.bar > div { background: var(--sand) }
+.enough .count { color: #226b39; font-weight: 700 }
+.enough .bar > div { background: #3a9457 }
+.raised .count { font-style: italic }
+.raised .bar > div { background: var(--ink) }
+
+.ledger .bar { height: 8px }
+.ledger div:nth-child(1) { --fate: var(--sand) }
+.ledger div:nth-child(2) { --fate: var(--ink) }
+.ledger div:nth-child(3) { --fate: #b5432f }
+.ledger .bar > div { background: var(--fate) }
+.ledger dl { display: grid; grid-template-columns: repeat(3, 1fr); gap: 0; margin: 8px 0 0 }
+.ledger dl > div { display: block }
+.ledger dt { color: var(--faint-ink); font-size: 0.75rem }
+.ledger dd { margin: 0; font: 1.25rem/1.2 var(--serif); font-variant-numeric: lining-nums tabular-nums }
+
+.ledger dt::before {
+  content: "";
+  display: inline-block;
+  width: 7px;
+  height: 7px;
+  margin-right: 5px;
+  background: var(--fate);
+}

@@ -1,8 +1,13 @@
+import ./panel
 import ./stage { Stage }
 
 view Page() {
-  <main>
-    <aside><h1>"The City the Plate Sang"</h1></aside>
+  <main class="light">
+    <aside>
+      <h1>"The City the Plate Sang"</h1>
+      <panel.Buildings/>
+      <panel.Ledger/>
+    </aside>
     <section class="stage"><Stage/></section>
   </main>
 }

@@ -1,10 +1,80 @@
-import test_tabs { css, open_tab }
+import test_tabs { BrowserTab, css, wait }
+import ./game/game { Game }
+import ./geometry { lifted, point, polar }
+import ./helpers {
+  color_at, counts, ledger, open_studio, pixel_of, plate, point_to, start_stroke, stroke,
+}
+import ./plate/rim { Note }
 
 with test_tabs
 
-test "a blue steel plate stands on a wooden table" {
-  tab = open_tab("/")
-  (steel, wood) =
-    (tab.color_at(css("canvas"), 490.0, 620.0), tab.color_at(css("canvas"), 950.0, 700.0))
-  expect steel.b > steel.r and wood.r > wood.b
+// In how many of eight directions there's sand at about this distance from the middle.
+fn sandy_directions(tab: BrowserTab, radius: F64) -> Int {
+  angles = List.filled_by(8, step => F64(step) * 0.785)
+  angles.count(angle => {
+    places = List.filled_by(9, step => polar(radius + F64(step - 4) * 0.007, angle))
+    colors = places.map(at => color_at(tab, lifted(at, 0.0)))
+    colors.any(color => color.a > 100 and color.r > color.b + 20)
+  })
+}
+
+test "bowing the Halo gathers a ring of sand, and lifting the bow raises the colonnade" {
+  tab = open_studio()
+  expect tab.texts(css(".name")) == ["Colonnade", "Rotunda", "Observatory", "Harbour"]
+  start_stroke(tab, Note.halo.middle())
+  wait(3s)
+  expect sandy_directions(tab, 0.68) == 8 and sandy_directions(tab, 0.4) == 0
+  expect tab.texts(css(".enough .name")) == ["Colonnade"]
+  expect ledger(tab) == ["6,000", "0", "0"]
+  tab.pointer_up()
+  expect tab.texts(css(".raised .name")) == ["Colonnade"]
+  expect ledger(tab) == ["5,350", "650", "0"]
+}
+
+test "the page counts the grains that are really on a footprint, and really over the rim" {
+  tab = open_studio()
+  stroke(tab, Note.rose.middle(), 2s)
+
+  var game = Game(:aubade)
+  game.shake(game.figure(Note.rose.middle(), []), 120)
+  in_rotunda = game.grains.count(grain => grain.at.length() <= 0.16)
+  fallen = game.grains.count(grain => grain.at.length() > 1.0)
+  expect counts(tab)[1] == "{in_rotunda} of 550"
+  expect fallen > 0 and ledger(tab) == [(6000 - fallen).with_commas(), "0", "{fallen}"]
+}
+
+test "the sand lies still unless the bow is pressed to the rim" {
+  tab = open_studio()
+  poured = counts(tab)
+  point_to(tab, rim.place_of(Note.wheel.middle()))
+  wait(1s)
+  point_to(tab, point(0.2, 0.0))
+  tab.pointer_down()
+  wait(1s)
+  expect tab.name_of(plate()) == "The plate, with the bow on the Wheel"
+  expect counts(tab) == poured
+}
+
+test "a stroke ends when the tab is left" {
+  tab = open_studio()
+  start_stroke(tab, Note.star.middle())
+  wait(250ms)
+  tab.hide()
+  left_at = counts(tab)
+  tab.show()
+  wait(1s)
+  expect counts(tab) == left_at
+}
+
+test "a second finger doesn't take the bow, and an interrupted touch lifts it" {
+  tab = open_studio()
+  (south, north) =
+    (pixel_of(tab, lifted(point(0.0, -1.0), 0.0)), pixel_of(tab, lifted(point(0.0, 1.0), 0.0)))
+  tab.finger_down(plate(), south.x, south.y)
+  tab.finger_down(plate(), north.x, north.y, finger: 2)
+  tab.finger_up(finger: 2)
+  wait(2s)
+  expect tab.texts(css(".enough .name")) == ["Colonnade"]
+  tab.cancel_touch()
+  expect tab.texts(css(".raised .name")) == ["Colonnade"]
 }

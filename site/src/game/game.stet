@@ -42,6 +42,22 @@ pub fn Game.waiting(self) -> List<Site> {
   @city.sites().filter(site => not @raised.has(site.building))
 }
 
+// How one site stands. `lying` is how many loose grains are on its footprint.
+pub data Progress { site: Site, is_raised: Bool, lying: Size }
+
+pub fn Progress.has_enough(self) -> Bool { not @is_raised and @lying >= @site.building.grains }
+
+pub fn Progress.share(self) -> F64 {
+  if @is_raised { 1.0 } else { min(F64(@lying) / F64(@site.building.grains), 1.0) }
+}
+
+pub fn Game.progress(self) -> List<Progress> {
+  @city.sites().map(site => {
+    lying = sand.lying_on(@grains, site.footprint)
+    Progress { site, is_raised: @raised.has(site.building), lying }
+  })
+}
+
 pub fn Game.walls(self) -> List<Footprint> { @standing().map(site => site.footprint) }
 
 pub fn Game.is_finished(self) -> Bool { @waiting().is_empty() }

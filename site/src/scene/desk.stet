@@ -77,14 +77,3 @@ fn draw_pencil(painter: Painter, tip: Point, end: Point) {
   painter.fill(level([neck - side, neck + side, end + side, end - side], height), "#9c3b2b")
   painter.fill(level([neck - side, neck, end, end - side], height), "#c4543f")
 }
-
-// The lamp lights the middle of the picture, and leaves its corners in shade.
-pub fn draw_lamplight(painter: Painter) {
-  size = painter.camera.size
-  (x, y, reach) = (size.x * 0.47, size.y * 0.45, size.length() * 0.58)
-  light = painter.pen.create_radial_gradient(x, y, reach * 0.35, x, y, reach)
-  light.add_color_stop(0, "#140c0800")
-  light.add_color_stop(1, "#140c08c0")
-  painter.pen.fill_style = light
-  painter.pen.fill_rect(0, 0, size.x, size.y)
-}

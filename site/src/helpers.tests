@@ -1,0 +1,47 @@
+// Steps and questions that the page's tests share.
+import test_tabs { BrowserTab, TestColor, css, open_tab, wait }
+import ./geometry { Point, Point3, lifted, point }
+import ./plate/rim { Notch }
+import ./scene/camera { Camera }
+
+pub fn plate() -> Text { css("#plate") }
+
+// At four frames a second, the tests are quick and each frame is exactly 15 ticks.
+pub fn open_studio() -> BrowserTab {
+  tab = open_tab("/")
+  tab.set_frame_rate(4)
+  wait(500ms)
+  tab
+}
+
+pub fn pixel_of(tab: BrowserTab, at: Point3) -> Point {
+  box = tab.bounding_box(plate())
+  Camera(camera.seated, point(box.width, box.height)).pixel_of(at)
+}
+
+pub fn point_to(tab: BrowserTab, at: Point) {
+  pixel = pixel_of(tab, lifted(at, 0.0))
+  tab.point_at(plate(), pixel.x, pixel.y)
+}
+
+pub fn start_stroke(tab: BrowserTab, notch: Notch) {
+  point_to(tab, rim.place_of(notch))
+  tab.pointer_down()
+}
+
+pub fn stroke(tab: BrowserTab, notch: Notch, time: Duration) {
+  start_stroke(tab, notch)
+  wait(time)
+  tab.pointer_up()
+}
+
+// The color of whatever stands or lies at a point. Bare ground is transparent.
+pub fn color_at(tab: BrowserTab, at: Point3) -> TestColor {
+  pixel = pixel_of(tab, at)
+  tab.color_at(plate(), pixel.x, pixel.y)
+}
+
+// The grains that are loose, built in and spilled.
+pub fn ledger(tab: BrowserTab) -> List<Text> { tab.texts(css(".ledger dd")) }
+
+pub fn counts(tab: BrowserTab) -> List<Text> { tab.texts(css(".count")) }

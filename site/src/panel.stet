@@ -1,0 +1,46 @@
+// The sheet beside the table, which lists the buildings and accounts for the sand.
+import ./game/game { Progress }
+import ./play
+
+pub view Buildings() {
+  <section>
+    <h2>"The plan"</h2>
+    <ul class="buildings">
+      for plot in play.progress key plot.site.building { <Plot plot={plot}/> }
+    </ul>
+  </section>
+}
+
+view Plot(plot: Progress) {
+  <li class.raised={plot.is_raised} class.enough={plot.has_enough()}>
+    <div class="name">{plot.site.building.title}</div>
+    <div class="count">
+      if plot.is_raised {
+        "raised"
+      } else {
+        "{plot.lying.with_commas()} of {plot.site.building.grains}"
+      }
+    </div>
+    <div class="bar"><div style.width="{plot.share() * 100.0}%"></div></div>
+  </li>
+}
+
+pub view Ledger() {
+  live shares = [
+    ("Loose", play.tally.loose),
+    ("Built in", play.tally.built),
+    ("Spilled", play.tally.spilled),
+  ]
+
+  <section class="ledger">
+    <h2>"{play.game.city.sand.with_commas()} grains"</h2>
+    <div class="bar">
+      for (fate, count) in @shares key fate { <div style.flex-grow={count}></div> }
+    </div>
+    <dl>
+      for (fate, count) in @shares key fate {
+        <div><dt>{fate}</dt><dd>{count.with_commas()}</dd></div>
+      }
+    </dl>
+  </section>
+}

@@ -1,0 +1,54 @@
+// Puts the picture together, and keeps the state that's only there for the look of things.
+import browser
+import ./game/cities { City }
+import ./geometry { Point, mix }
+import ./plate/figure { Figure }
+import ./plate/rim { Note }
+import ./plate/vibration { Load }
+import ./play
+import ./scene/bow
+import ./scene/camera { Pose }
+import ./scene/desk
+import ./scene/dial
+import ./scene/grains
+import ./scene/labels
+import ./scene/metal
+import ./scene/painter { Painter }
+
+pub var pose = camera.seated
+var clock = 0.0
+
+// How hard the plate is ringing, from 0 to 1. It swells and dies away with each stroke.
+var ringing = 0.0
+
+live still_lines = play.figure.still_lines()
+live dial_figures = Note.all.map(note => Figure(note.middle(), play.load).still_lines())
+
+pub fn pass_time(seconds: F64) {
+  @clock += seconds
+  @ringing = mix(@ringing, if play.is_bowing { 1.0 } else { 0.0 }, min(seconds * 10.0, 1.0))
+}
+
+// All that the ground depends on. It's only drawn again when this changes.
+pub data Ground { size: Point, pose: Pose, city: City, load: Load }
+
+pub fn ground(size: Point) -> Ground {
+  Ground { size, pose: @pose, city: play.game.city, load: play.load }
+}
+
+pub fn draw_ground(painter: Painter) {
+  desk.draw(painter)
+  dial.draw(painter, @dial_figures)
+  metal.draw(painter, play.game.city)
+}
+
+// Draws everything that stands or moves on the ground.
+pub fn draw_life(painter: Painter) {
+  painter.pen.clear_rect(0, 0, painter.camera.size.x, painter.camera.size.y)
+  dial.highlight(painter, rim.note_at(play.bow))
+  grains.draw_spilled(painter, play.game.grains)
+  grains.draw_loose(painter, play.game.grains, play.figure, @ringing, @clock)
+  bow.draw_still_lines(painter, @still_lines, 1.0 - @ringing)
+  labels.draw(painter, play.progress)
+  bow.draw(painter, play.bow, (@clock * 4.0).sin() * @ringing)
+}
