@@ -4,7 +4,8 @@ import ../geometry { Point3, lifted, point }
 import ../plate/figure { Segment }
 import ../plate/rim { Notch }
 import ./desk
-import ./painter { Painter, shadow_fall }
+import ../model/model { shadow_fall }
+import ./painter { Painter }
 
 const length = 0.56
 

@@ -2,7 +2,8 @@
 import browser
 import ../geometry { Point, circle, level, lifted, point, polar, rectangle }
 import ../plate/hopping { luck }
-import ./painter { Painter, shadow_fall }
+import ../model/model { shadow_fall }
+import ./painter { Painter }
 
 // The table's top is this far below the plate's face.
 pub const height = -0.06

@@ -5,7 +5,8 @@ import ../geometry { arc, circle, level, lifted, point, polar }
 import ../plate/figure { Segment }
 import ../plate/rim { Note, notches_per_note }
 import ./desk { height }
-import ./painter { Painter, shadow_fall }
+import ../model/model { shadow_fall }
+import ./painter { Painter }
 
 const outer_radius = 1.34
 const medallion_radius = 0.108

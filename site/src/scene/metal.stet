@@ -3,7 +3,8 @@ import browser
 import ../game/cities { City, Site }
 import ../geometry { circle, level, lifted, point }
 import ./desk
-import ./painter { Painter, shadow_fall }
+import ../model/model { shadow_fall }
+import ./painter { Painter }
 
 const thickness = 0.024
 const face = circle(point(0.0, 0.0), 1.0)

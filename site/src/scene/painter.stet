@@ -1,13 +1,10 @@
 // Draws shapes that are in the studio on the flat canvas.
 import browser
 import math { tau }
-import ../geometry { Point, Point3, level, lifted, point, polar }
+import ../geometry { Point, Point3, lifted, polar }
 import ./camera { Camera }
 
 pub const serif = "'Iowan Old Style', 'Palatino Linotype', Palatino, Georgia, serif"
-
-// A point that's one unit high casts its shadow this far away.
-pub const shadow_fall = point(0.85, 0.42)
 
 pub data Painter { pen: CanvasRenderingContext2D, camera: Camera }
 
