@@ -78,3 +78,20 @@ test "a second finger doesn't take the bow, and an interrupted touch lifts it" {
   tab.cancel_touch()
   expect tab.texts(css(".raised .name")) == ["Colonnade"]
 }
+
+test "a building rises in white card, on its own footprint" {
+  tab = open_studio()
+  dome = lifted(point(0.0, 0.68), 0.165)
+  expect color_at(tab, dome).b < 210
+  stroke(tab, Note.halo.middle(), 2s)
+  wait(2s)
+  expect color_at(tab, dome).b > 210 and color_at(tab, dome).r > 210
+  expect color_at(tab, lifted(point(0.0, 0.0), 0.2)).a == 0
+}
+
+test "Aubade can be finished by hand" {
+  tab = open_studio()
+  helpers.finish(tab, :aubade)
+  expect counts(tab) == ["raised", "raised", "raised", "raised"]
+  expect ledger(tab) == ["3,797", "2,060", "143"]
+}

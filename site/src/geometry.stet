@@ -34,3 +34,9 @@ pub fn rectangle(center: Point, half_width: F64, half_depth: F64, turn: F64 = 0.
 pub fn arc(radius: F64, from: F64, to: F64) -> List<Point> {
   List.filled_by(13, step => polar(radius, mix(from, to, F64(step) / 12.0)))
 }
+
+// Goes from 0 to 1 as `share` does, but starts and stops gently.
+pub fn eased(share: F64) -> F64 {
+  within = share.clamp(0.0, 1.0)
+  within * within * (3.0 - 2.0 * within)
+}

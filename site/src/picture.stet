@@ -1,7 +1,8 @@
 // Puts the picture together, and keeps the state that's only there for the look of things.
 import browser
-import ./game/cities { City }
-import ./geometry { Point, mix }
+import ./game/cities { Building, City }
+import ./geometry { Point, eased, mix }
+import ./model/model
 import ./plate/figure { Figure }
 import ./plate/rim { Note }
 import ./plate/vibration { Load }
@@ -14,6 +15,10 @@ import ./scene/grains
 import ./scene/labels
 import ./scene/metal
 import ./scene/painter { Painter }
+import ./scene/people { Person }
+import ./scene/skyline { Rising }
+
+const rising_seconds = 1.8
 
 pub var pose = camera.seated
 var clock = 0.0
@@ -21,12 +26,18 @@ var clock = 0.0
 // How hard the plate is ringing, from 0 to 1. It swells and dies away with each stroke.
 var ringing = 0.0
 
+// How many seconds each building that stands has stood for.
+var ages = Map<Building, F64>()
+
+live city = play.game.city
+live models = @city.sites().map(site => Frozen.of(model.model_on(site)))
 live still_lines = play.figure.still_lines()
 live dial_figures = Note.all.map(note => Figure(note.middle(), play.load).still_lines())
 
 pub fn pass_time(seconds: F64) {
   @clock += seconds
   @ringing = mix(@ringing, if play.is_bowing { 1.0 } else { 0.0 }, min(seconds * 10.0, 1.0))
+  @ages = Map.of(play.game.raised, building => (building, (@ages.get(building) else 0.0) + seconds))
 }
 
 // All that the ground depends on. It's only drawn again when this changes.
@@ -49,6 +60,20 @@ pub fn draw_life(painter: Painter) {
   grains.draw_spilled(painter, play.game.grains)
   grains.draw_loose(painter, play.game.grains, play.figure, @ringing, @clock)
   bow.draw_still_lines(painter, @still_lines, 1.0 - @ringing)
+  draw_city(painter)
   labels.draw(painter, play.progress)
   bow.draw(painter, play.bow, (@clock * 4.0).sin() * @ringing)
+}
+
+fn draw_city(painter: Painter) {
+  var standing = List<Rising>(), crowd = List<Person>()
+  for i, site in @city.sites() {
+    growth = eased((@ages.get(site.building) else 0.0) / rising_seconds)
+    if growth == 0.0 { continue }
+    standing.push(Rising { model: @models[i], growth })
+    crowd.extend(people.strolling(site.footprint, growth, @clock))
+  }
+
+  skyline.draw_shadows(painter, standing)
+  skyline.draw(painter, standing, crowd)
 }
