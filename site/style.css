@@ -51,7 +51,9 @@ canvas {
   outline-offset: -3px;
 }
 
-canvas.reachable { cursor: pointer }
+.over-rim { cursor: pointer }
+.over-clamp { cursor: grab }
+.over-clamp:active { cursor: grabbing }
 
 /* The lamp lights the middle of the table, and leaves its corners in shade. */
 .stage::before {

@@ -51,7 +51,7 @@ test "the sand lies still unless the bow is pressed to the rim" {
   point_to(tab, point(0.2, 0.0))
   tab.pointer_down()
   wait(1s)
-  expect tab.name_of(plate()) == "The plate, with the bow on the Wheel"
+  expect tab.name_of(plate()) == "The plate, with the bow on the Wheel and 0 clamps set"
   expect counts(tab) == poured
 }
 

@@ -9,6 +9,7 @@ import ./plate/vibration { Load }
 import ./play
 import ./scene/bow
 import ./scene/camera { Pose }
+import ./scene/clamps
 import ./scene/desk
 import ./scene/dial
 import ./scene/grains
@@ -56,13 +57,28 @@ pub fn draw_ground(painter: Painter) {
 // Draws everything that stands or moves on the ground.
 pub fn draw_life(painter: Painter) {
   painter.pen.clear_rect(0, 0, painter.camera.size.x, painter.camera.size.y)
-  dial.highlight(painter, rim.note_at(play.bow))
+  dial.highlight(painter, play.note)
   grains.draw_spilled(painter, play.game.grains)
   grains.draw_loose(painter, play.game.grains, play.figure, @ringing, @clock)
   bow.draw_still_lines(painter, @still_lines, 1.0 - @ringing)
+  for at in clamp_places() {
+    if at.y > 0.0 { clamps.draw(painter, at) }
+  }
+
   draw_city(painter)
+  for at in clamp_places() {
+    if at.y <= 0.0 { clamps.draw(painter, at) }
+  }
+
   labels.draw(painter, play.progress)
-  bow.draw(painter, play.bow, (@clock * 4.0).sin() * @ringing)
+  bow.draw(painter, play.tools.bow, (@clock * 4.0).sin() * @ringing)
+}
+
+fn clamp_places() -> List<Point> {
+  var places = play.tools.clamps.map(notch => rim.place_of(notch))
+  places.extend(clamps.resting_places[..play.clamps_on_table])
+  if play.clamp_in_air is some(at) { places.push(at) }
+  places
 }
 
 fn draw_city(painter: Painter) {

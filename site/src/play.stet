@@ -1,34 +1,78 @@
 // The game that's on the table, and what the player can do to it.
 import ./game/game { Game }
+import ./game/tools { Tools, clamp_count }
+import ./geometry { Point }
 import ./plate/figure { Figure }
 import ./plate/hopping { ticks_per_second }
-import ./plate/rim { Notch, Note }
+import ./plate/rim { Notch }
+
+// A clamp grips the rim once it's carried this close.
+const gripping_range = 0.25
+
+// `before` is the tools as they were when a clamp was picked up, and `without` lacks that clamp.
+type Hand = empty | bowing | carrying(at: Point, before: Tools, without: Tools)
 
 pub var game = Game(:aubade)
-pub var bow: Notch = Note.halo.middle()
-pub var is_bowing = false
+pub var tools = Tools()
+var hand = Hand.empty
 
 // The part of a tick that's left over from the last frame.
 var ticks_owed = 0.0
 
-pub live load = @game.load([])
-pub live figure = Figure(@bow, @load)
+pub live is_bowing = @hand is :bowing
+pub live note = rim.note_at(@tools.bow)
+pub live load = @game.load(@tools.clamps)
+pub live figure = Figure(@tools.bow, @load)
 pub live tally = @game.tally()
 pub live progress = @game.progress()
 
-pub fn move_bow(notch: Notch) { @bow = notch }
+pub fn move_bow(notch: Notch) {
+  if @hand is not :carrying(_, _, _) { @tools.move_bow(notch) }
+}
 
 pub fn lower_bow() {
-  if @is_bowing or @game.is_finished() { return }
-  @is_bowing = true
+  if @hand is not :empty or @game.is_finished() { return }
+  @hand = :bowing
   @ticks_owed = 0.0
 }
 
-pub fn lift_bow() {
-  if not @is_bowing { return }
-  @is_bowing = false
-  @game.settle()
+// Lifts the bow, or puts down the clamp that's being carried.
+pub fn let_go() {
+  if @hand is :bowing { @game.settle() }
+  @hand = :empty
 }
+
+// A stroke that's cut short still counts, but a clamp goes back to where it came from.
+pub fn interrupt() {
+  if @hand is :carrying(_, before, _) { @tools = before }
+  let_go()
+}
+
+// `from` is the clamp's notch, or none for one that's lying on the table.
+pub fn pick_up_clamp(at: Point, from: Notch?) {
+  if @hand is not :empty { return }
+  var without = copy @tools
+  if from is some(notch) { without.remove_clamp(notch) }
+  @hand = :carrying(at, @tools, without)
+}
+
+pub fn carry_clamp(to: Point) {
+  :carrying(_, before, without) = @hand else return
+  @tools = without
+  if grips_rim(to) { @tools.set_clamp(rim.notch_toward(to)) }
+  @hand = :carrying(to, before, without)
+}
+
+fn grips_rim(at: Point) -> Bool { (at.length() - 1.0).abs() < gripping_range }
+
+pub live clamp_in_air: Point? = if @hand is :carrying(at, _, _) and not grips_rim(at) {
+  at
+} else {
+  none
+}
+
+pub live clamps_on_table =
+  clamp_count - @tools.clamps.size - (if @clamp_in_air is none { 0 } else { 1 })
 
 // The sand moves in whole ticks, so it takes the same path at any frame rate.
 pub fn pass_time(seconds: F64) {

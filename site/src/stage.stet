@@ -1,70 +1,26 @@
-// The canvases, the loop that draws on them, and the pointer.
+// The canvases, and the loop that draws on them.
 import browser
-import ./geometry { Point, point }
+import ./geometry { point }
 import ./picture
-import ./plate/rim
 import ./play
+import ./pointer
 import ./scene/camera { Camera }
 import ./scene/painter { Painter }
-
-// The bow follows a pointer that's in this band round the plate's middle.
-const nearest_reach = 0.75
-const furthest_reach = 1.45
-
-// The pointer that's down. Any other finger is ignored until this one lifts.
-var pointer_id: Int? = none
-var is_over_rim = false
 
 pub view Stage() {
   <canvas id="ground" aria-hidden="true"></canvas>
   <canvas
     id="plate"
     role="img"
-    aria-label="The plate, with the bow on the {rim.note_at(play.bow).title}"
-    class.reachable={@is_over_rim}
-    on.pointerdown={press(event)}
-    on.pointermove={move(event)}
-    on.pointerup={release(event)}
-    on.pointercancel={release(event)}
+    aria-label="The plate, with the bow on the {play.note.title} and {play.tools.clamps.size.with_noun("clamp", "clamps")} set"
+    class={pointer.cursor}
+    on.pointerdown={pointer.press(event)}
+    on.pointermove={pointer.move(event)}
+    on.pointerup={pointer.release(event)}
+    on.pointercancel={pointer.cancel(event)}
     on.contextmenu.prevent={}
     on.mount={await animate(element)}
   ></canvas>
-}
-
-fn place_of(event: PointerEvent) -> Point? {
-  Camera(picture.pose, point(event.width, event.height)).point_under(point(event.x, event.y))
-}
-
-fn press(event: PointerEvent) {
-  if event.button != 0 or @pointer_id is not none { return }
-  move(event)
-  if not @is_over_rim { return }
-  @pointer_id = event.id
-  play.lower_bow()
-}
-
-fn move(event: PointerEvent) {
-  if @pointer_id is some(id) and id != event.id { return }
-  at = place_of(event) else return
-  @is_over_rim = nearest_reach < at.length() < furthest_reach
-  if @is_over_rim or @pointer_id is not none { play.move_bow(rim.notch_toward(at)) }
-}
-
-fn release(event: PointerEvent) {
-  if @pointer_id == event.id { let_go() }
-}
-
-fn let_go() {
-  @pointer_id = none
-  play.lift_bow()
-}
-
-// A button or a key that's let go in another window is never reported.
-task let_go_on_leaving {
-  loop {
-    await Window.wait_for(["blur", "visibilitychange"])
-    let_go()
-  }
 }
 
 fn animate(canvas: HTMLCanvasElement) {

@@ -2,7 +2,7 @@
 import math { tau }
 import ../geometry { Point, Point3, lifted, polar }
 
-pub type Finish = card | window | gilt | water | leaf
+pub type Finish = card | window | gilt | water | leaf | enamel
 
 // The corners run counterclockwise, as seen from outside.
 pub data Face { corners: List<Point3>, normal: Point3, finish: Finish }

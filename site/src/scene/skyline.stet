@@ -46,7 +46,7 @@ pub fn draw(painter: Painter, models: [Rising], crowd: [Person]) {
   }
 }
 
-fn draw_part(painter: Painter, part: Part, growth: F64) {
+pub fn draw_part(painter: Painter, part: Part, growth: F64) {
   // A squashed model shows the faces that a whole one would from higher up.
   eye = Point3 { ..painter.camera.eye, z: painter.camera.eye.z / growth }
   part.each_face_seen(eye, face => {
@@ -68,6 +68,7 @@ table tones_of(finish: Finish) -> (Color, Color) {
   :window => (rgb(52, 62, 82), rgb(104, 112, 128))
   :gilt   => (rgb(140, 98, 36), rgb(255, 216, 112))
   :water  => (rgb(70, 130, 160), rgb(112, 190, 214))
+  :enamel => (rgb(96, 30, 24), rgb(214, 84, 62))
   :leaf   => (rgb(76, 108, 96), rgb(190, 212, 160))
 }
 

@@ -1,0 +1,94 @@
+// What a mouse or a finger does on the table.
+import ./geometry { Point, point }
+import ./picture
+import ./plate/rim { Notch }
+import ./play
+import ./scene/camera { Camera }
+import ./scene/clamps
+
+// The bow follows a pointer that's in this band round the plate's middle.
+const nearest_reach = 0.75
+const furthest_reach = 1.4
+
+const clamp_reach = 0.11
+
+// A clamp stands tall, so a pointer that's on it is over a point a little behind it.
+const behind_clamp = point(0.0, 0.06)
+
+type Target = nothing | bow | clamp(from: Notch?)
+
+var target = Target.nothing
+
+// The pointer that's down. Any other finger is ignored until this one lifts.
+var pressed_id: Int? = none
+
+pub live cursor: Literal = match @target {
+  :nothing => "over-nothing"
+  :bow => "over-rim"
+  :clamp(_) => "over-clamp"
+}
+
+fn place_of(event: PointerEvent) -> Point? {
+  Camera(picture.pose, point(event.width, event.height)).point_under(point(event.x, event.y))
+}
+
+fn target_at(at: Point) -> Target {
+  for notch in play.tools.clamps {
+    if is_on_clamp(at, rim.place_of(notch)) { return :clamp(notch) }
+  }
+
+  spare_clamps = clamps.resting_places[..play.clamps_on_table]
+  if spare_clamps.any(place => is_on_clamp(at, place)) { return :clamp(none) }
+  if nearest_reach < at.length() < furthest_reach { :bow } else { :nothing }
+}
+
+fn is_on_clamp(at: Point, clamp: Point) -> Bool {
+  (at - clamp * 1.03 - behind_clamp).length() < clamp_reach
+}
+
+pub fn press(event: PointerEvent) {
+  if event.button != 0 or @pressed_id is not none { return }
+  at = place_of(event) else return
+  move(event)
+  match @target {
+    :nothing => return
+    :bow => play.lower_bow()
+    :clamp(from) => play.pick_up_clamp(at, from)
+  }
+
+  @pressed_id = event.id
+}
+
+pub fn move(event: PointerEvent) {
+  if @pressed_id is some(id) and id != event.id { return }
+  at = place_of(event) else return
+  if @pressed_id is none { @target = target_at(at) }
+  match @target {
+    :nothing => {}
+    :bow => play.move_bow(rim.notch_toward(at))
+    :clamp(_) => play.carry_clamp(at)
+  }
+}
+
+pub fn release(event: PointerEvent) {
+  if @pressed_id != event.id { return }
+  @pressed_id = none
+  play.let_go()
+}
+
+pub fn cancel(event: PointerEvent) {
+  if @pressed_id == event.id { interrupt() }
+}
+
+fn interrupt() {
+  @pressed_id = none
+  play.interrupt()
+}
+
+// A button or a key that's let go in another window is never reported.
+task let_go_on_leaving {
+  loop {
+    await Window.wait_for(["blur", "visibilitychange"])
+    interrupt()
+  }
+}

@@ -1,0 +1,52 @@
+import test_tabs { BrowserTab, wait }
+import ./game/game { Game }
+import ./geometry { lifted }
+import ./helpers { color_at, counts, open_studio, pixel_of, plate, point_to, stroke }
+
+with test_tabs
+
+fn drag(tab: BrowserTab, from: Point, to: Point) {
+  point_to(tab, from)
+  tab.pointer_down()
+  point_to(tab, to)
+  tab.pointer_up()
+}
+
+fn has_clamps(tab: BrowserTab, words: Str) -> Bool {
+  tab.name_of(plate()).ends_with(" {words} set")
+}
+
+test "a clamp that's dragged to the rim is drawn there, and changes the figure" {
+  tab = open_studio()
+  drag(tab, clamps.resting_places[0], rim.place_of(25))
+  stroke(tab, 6, 1s)
+  screw = color_at(tab, lifted(rim.place_of(25), 0.13))
+  expect screw.r > screw.b + 60
+
+  var game = Game(:aubade)
+  game.shake(game.figure(6, [25]), 60)
+  expect counts(tab)[0] == "{game.progress()[0].lying} of 650"
+}
+
+test "a clamp can be moved along the rim, and dragged off it" {
+  tab = open_studio()
+  drag(tab, clamps.resting_places[1], rim.place_of(25))
+  drag(tab, clamps.resting_places[0], rim.place_of(25))
+  expect has_clamps(tab, "2 clamps")
+  drag(tab, rim.place_of(25), rim.place_of(70))
+  expect has_clamps(tab, "2 clamps")
+  drag(tab, rim.place_of(70), point(0.0, 0.0))
+  expect has_clamps(tab, "1 clamp")
+}
+
+test "a clamp goes back to its place if the touch is interrupted" {
+  tab = open_studio()
+  drag(tab, clamps.resting_places[0], rim.place_of(25))
+  from = pixel_of(tab, lifted(rim.place_of(25), 0.0))
+  tab.finger_down(plate(), from.x, from.y)
+  tab.finger_move(plate(), 490.0, 400.0)
+  wait(250ms)
+  expect has_clamps(tab, "0 clamps")
+  tab.cancel_touch()
+  expect has_clamps(tab, "1 clamp")
+}
