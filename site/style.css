@@ -75,6 +75,22 @@ aside h2 {
   text-transform: uppercase;
 }
 
+.cities { display: flex; justify-content: space-between; border-bottom: 1px solid var(--rule) }
+
+.cities button {
+  width: auto;
+  margin-bottom: -1px;
+  padding: 6px 0;
+  border-bottom: 2px solid transparent;
+  border-radius: 0;
+  color: var(--faint-ink);
+  font: 0.98rem/1.3 var(--serif);
+  white-space: pre;
+}
+
+.cities button[aria-pressed="true"] { border-color: #b5432f; background: none; color: var(--ink) }
+.tick { color: #226b39; font-size: 0.75rem }
+
 .buildings {
   display: grid;
   gap: 7px;

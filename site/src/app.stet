@@ -5,6 +5,7 @@ view Page() {
   <main class="light">
     <aside>
       <h1>"The City the Plate Sang"</h1>
+      <panel.Cities/>
       <panel.Buildings/>
       <panel.Ledger/>
     </aside>

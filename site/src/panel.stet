@@ -1,6 +1,18 @@
 // The sheet beside the table, which lists the buildings and accounts for the sand.
+import ./game/cities { City }
 import ./game/game { Progress }
 import ./play
+
+pub view Cities() {
+  <div class="cities" role="group" aria-label="Cities">
+    for city in City.all {
+      <button class="plain" aria-pressed={city == play.game.city} on.click={play.visit(city)}>
+        {city.title}
+        if play.finished_cities.has(city) { <span class="tick">" ✓"</span> }
+      </button>
+    }
+  </div>
+}
 
 pub view Buildings() {
   <section>

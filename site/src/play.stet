@@ -1,5 +1,8 @@
 // The game that's on the table, and what the player can do to it.
+import storage
+import ./game/cities { City }
 import ./game/game { Game }
+import ./game/saves { SavedGame, Saves }
 import ./game/tools { Tools, clamp_count }
 import ./geometry { Point }
 import ./plate/figure { Figure }
@@ -12,7 +15,9 @@ const gripping_range = 0.25
 // `before` is the tools as they were when a clamp was picked up, and `without` lacks that clamp.
 type Hand = empty | bowing | carrying(at: Point, before: Tools, without: Tools)
 
-pub var game = Game(:aubade)
+live saves = storage.slot("saves", Saves {})
+
+pub var game = @saves.value.game_of(@saves.value.city)
 pub var tools = Tools()
 var hand = Hand.empty
 
@@ -26,6 +31,21 @@ pub live figure = Figure(@tools.bow, @load)
 pub live tally = @game.tally()
 pub live progress = @game.progress()
 
+pub live finished_cities = City.all.filter(city => @saves.value.is_finished(city))
+
+fn save() {
+  saved = SavedGame(@game)
+  @saves.change(it => it.keep(saved))
+}
+
+pub fn visit(city: City) {
+  if city == @game.city { return }
+  interrupt()
+  @saves.change(it => it.city = city)
+  @game = @saves.value.game_of(city)
+  @tools = Tools()
+}
+
 pub fn move_bow(notch: Notch) {
   if @hand is not :carrying(_, _, _) { @tools.move_bow(notch) }
 }
@@ -38,7 +58,11 @@ pub fn lower_bow() {
 
 // Lifts the bow, or puts down the clamp that's being carried.
 pub fn let_go() {
-  if @hand is :bowing { @game.settle() }
+  if @hand is :bowing {
+    @game.settle()
+    save()
+  }
+
   @hand = :empty
 }
 

@@ -1,4 +1,5 @@
 // The plans of the three capitals.
+import json { Json }
 import ./footprint { Footprint, Shape }
 
 // `grains` is how much sand has to rest on the footprint for the building to rise.
@@ -14,6 +15,8 @@ pub table Building | title: Str    | grains: Size | shape: Shape {
   parliament       | "Parliament"  | 700          | :oblong(0.23, 0.115)
   aqueduct         | "Aqueduct"    | 420          | :crescent(0.28, 0.04)
 }
+
+pub Building is Json
 
 pub data Site { building: Building, footprint: Footprint }
 
@@ -54,6 +57,8 @@ pub table City | title: Str  | sand: Size {
   cantilena    | "Cantilena" | 6000
   carillon     | "Carillon"  | 7000
 }
+
+pub City is Json
 
 pub fn City.sites(self) -> [Site] {
   match self {

@@ -16,6 +16,7 @@ pub type Game {
   pub readonly raised: List<Building> = [],
   // How long the plate has been bowed for.
   pub readonly ticks: Size = 0,
+  pub readonly strokes: Size = 0,
 }
   // No grain is ever made or lost.
   claim @grains.size == @city.sand
@@ -25,6 +26,22 @@ pub type Game {
   }
 
 pub fn Game.new(city: City) -> Game { Game { city, grains: sand.poured(city.sand) } }
+
+// Returns none unless every grain is accounted for.
+pub fn Game.restored(
+  city: City,
+  take grains: List<Grain>,
+  raised: [Building],
+  ticks: Size,
+  strokes: Size,
+) -> Game? {
+  is_accounted_for = grains.size == city.sand and Building.all.all(building => {
+    built = grains.count(grain => grain.fate == :built(building))
+    built == if raised.has(building) { building.grains } else { 0 }
+  })
+
+  if is_accounted_for { Game { city, grains, raised, ticks, strokes } } else { none }
+}
 
 pub fn Game.tally(self) -> Tally {
   claim result.loose + result.built + result.spilled == @city.sand
@@ -109,6 +126,7 @@ pub fn Game.shake(edit self, figure: Figure, ticks: Size) {
 
 // The bow has lifted and the sand is at rest, so each building that has enough of it rises.
 pub fn Game.settle(edit self) -> ignorable List<Building> {
+  @strokes += 1
   var risen = List<Building>()
   for site in @waiting() {
     if @raise(site) { risen.push(site.building) }

@@ -1,0 +1,37 @@
+fn played() -> Game {
+  var game = Game(:aubade)
+  for notch in [90, 6] {
+    game.shake(game.figure(notch, []), 120)
+    game.settle()
+  }
+
+  game
+}
+
+test "a game comes back as it was saved, and leaves the other cities alone" {
+  game = played()
+  expect game.tally().spilled > 0 and game.tally().built > 0
+  var saves = Saves {}
+  saves.keep(SavedGame(Game(:aubade)))
+  saves.keep(SavedGame(game))
+  back = json.decode<Saves>(json.encode(saves)).game_of(:aubade)
+  expect (back.tally(), back.raised, back.ticks, back.strokes)
+    == (game.tally(), game.raised, 240, 2)
+  for i, grain in game.grains.filter(grain => grain.fate == :loose) {
+    expect (back.grains[i].at - grain.at).length() < 0.0002
+  }
+
+  expect saves.game_of(:carillon) == Game(:carillon)
+}
+
+test "a save whose sand doesn't add up is refused" {
+  var saved = SavedGame(played())
+  match each(0..4) {
+    0 => saved.loose.push((0, 0))
+    1 => saved.spilled.clear()
+    2 => saved.raised.push(:rotunda)
+    else => saved.raised.push(:parliament)
+  }
+
+  expect Saves { games: [saved] }.game_of(:aubade) == Game(:aubade)
+}
