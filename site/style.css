@@ -134,3 +134,29 @@ aside h2 {
   margin-right: 5px;
   background: var(--fate);
 }
+
+.spare { margin: 4px 0 0; color: var(--faint-ink); font: italic 0.9rem/1.3 var(--serif) }
+.spare.short { color: #a5321f }
+
+/* The controls */
+
+.controls { display: grid; grid-template-columns: 1fr 1fr; gap: 6px; margin-top: auto }
+.controls button { justify-content: start; padding-inline: 10px; font-size: 0.85rem }
+.controls button:not(:hover, .primary) { border-color: var(--rule); background: #faf6ea }
+.controls button[aria-pressed="true"]:not(.primary) { background: var(--ink); color: var(--paper) }
+
+.caption {
+  position: absolute;
+  inset: 18px 12px auto;
+  z-index: 2;
+  width: fit-content;
+  margin: 0 auto;
+  padding: 8px 18px;
+  border-radius: 3px;
+  background: #1a110bd9;
+  color: #f8efdb;
+  font: italic 1.1rem/1.35 var(--serif);
+  text-align: center;
+  text-wrap: balance;
+  pointer-events: none;
+}

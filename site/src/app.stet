@@ -1,3 +1,4 @@
+import ./caption { Caption }
 import ./panel
 import ./stage { Stage }
 
@@ -8,7 +9,8 @@ view Page() {
       <panel.Cities/>
       <panel.Buildings/>
       <panel.Ledger/>
+      <panel.Controls/>
     </aside>
-    <section class="stage"><Stage/></section>
+    <section class="stage"><Stage/><Caption/></section>
   </main>
 }

@@ -57,3 +57,5 @@ table solution_of(city: City) -> List<Notch> {
 pub fn finish(tab: BrowserTab, city: City) {
   for notch in solution_of(city) { stroke(tab, notch, 1s) }
 }
+
+pub fn caption(tab: BrowserTab) -> Text { tab.texts(css(".caption")).join("") }

@@ -1,4 +1,5 @@
 // The sheet beside the table, which lists the buildings and accounts for the sand.
+import icons { Icon }
 import ./game/cities { City }
 import ./game/game { Progress }
 import ./play
@@ -11,6 +12,13 @@ pub view Cities() {
         if play.finished_cities.has(city) { <span class="tick">" ✓"</span> }
       </button>
     }
+  </div>
+}
+
+pub view Controls() {
+  <div class="controls">
+    <button disabled={not play.can_undo} on.click={play.take_back()}><Icon name={icons.undo_2}/>"Undo"</button>
+    <button disabled={play.game.ticks == 0} on.click={play.start_again()}><Icon name={icons.rotate_ccw}/>"Start again"</button>
   </div>
 }
 
@@ -54,5 +62,14 @@ pub view Ledger() {
         <div><dt>{fate}</dt><dd>{count.with_commas()}</dd></div>
       }
     </dl>
+    if not play.is_finished {
+      <p class="spare" class.short={play.spare < 0}>
+        if play.spare < 0 {
+          "{(-play.spare).with_commas()} too few to finish"
+        } else {
+          "{play.spare.with_commas()} to spare"
+        }
+      </p>
+    }
   </section>
 }

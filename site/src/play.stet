@@ -1,6 +1,7 @@
 // The game that's on the table, and what the player can do to it.
 import storage
-import ./game/cities { City }
+import extra/undo
+import ./game/cities { Building, City }
 import ./game/game { Game }
 import ./game/saves { SavedGame, Saves }
 import ./game/tools { Tools, clamp_count }
@@ -13,18 +14,29 @@ import ./plate/rim { Notch }
 const gripping_range = 0.25
 
 // `before` is the tools as they were when a clamp was picked up, and `without` lacks that clamp.
-type Hand = empty | bowing | carrying(at: Point, before: Tools, without: Tools)
+type Hand =
+  | empty
+  | bowing(before: Frozen<Game>)
+  | carrying(at: Point, before: Tools, without: Tools)
 
 live saves = storage.slot("saves", Saves {})
 
 pub var game = @saves.value.game_of(@saves.value.city)
 pub var tools = Tools()
 var hand = Hand.empty
+var history = undo.History<Game>.new(max_steps: 60)
+
+// The buildings that the latest stroke raised.
+pub var just_raised = List<Building>()
 
 // The part of a tick that's left over from the last frame.
 var ticks_owed = 0.0
 
-pub live is_bowing = @hand is :bowing
+pub live is_bowing = @hand is :bowing(_)
+pub live is_carrying = @hand is :carrying(_, _, _)
+pub live can_undo = @history.can_undo()
+pub live is_finished = @game.is_finished()
+pub live spare = @game.spare()
 pub live note = rim.note_at(@tools.bow)
 pub live load = @game.load(@tools.clamps)
 pub live figure = Figure(@tools.bow, @load)
@@ -43,27 +55,49 @@ pub fn visit(city: City) {
   interrupt()
   @saves.change(it => it.city = city)
   @game = @saves.value.game_of(city)
-  @tools = Tools()
+  @history.clear()
+  clear_table()
 }
 
 pub fn move_bow(notch: Notch) {
-  if @hand is not :carrying(_, _, _) { @tools.move_bow(notch) }
+  if not @is_carrying { @tools.move_bow(notch) }
 }
 
 pub fn lower_bow() {
   if @hand is not :empty or @game.is_finished() { return }
-  @hand = :bowing
+  @hand = :bowing(Frozen.of(@game))
   @ticks_owed = 0.0
 }
 
 // Lifts the bow, or puts down the clamp that's being carried.
 pub fn let_go() {
-  if @hand is :bowing {
-    @game.settle()
+  if @hand is :bowing(before) and before.ticks != @game.ticks {
+    @history.record(before.value)
+    @just_raised = @game.settle()
     save()
   }
 
   @hand = :empty
+}
+
+// In the middle of a stroke, this takes back that stroke.
+pub fn take_back() {
+  interrupt()
+  if not @history.undo(edit @game) { return }
+  @just_raised = []
+  save()
+}
+
+pub fn start_again() {
+  interrupt()
+  @history.change(edit @game, it => it = Game(it.city))
+  clear_table()
+  save()
+}
+
+fn clear_table() {
+  @tools = Tools()
+  @just_raised = []
 }
 
 // A stroke that's cut short still counts, but a clamp goes back to where it came from.

@@ -8,7 +8,7 @@ pub Pose is vector
 const south: F64 = (-90.0).to_radians()
 
 pub const seated = Pose {
-  target: lifted(point(0.0, -0.2), 0.0),
+  target: lifted(point(0.0, -0.17), 0.0),
   bearing: south,
   tilt: 46.0.to_radians(),
   distance: 4.4,

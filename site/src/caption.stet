@@ -1,0 +1,44 @@
+// The line above the plate, which says what's happening and what to try next.
+import ./game/cities { Building }
+import ./play
+
+pub view Caption() {
+  <p class="caption" role="status">{@words}</p>
+}
+
+live ready = play.progress.filter(plot => plot.has_enough()).map(plot => plot.site.building)
+live words = if play.spare < 0 {
+  "Too much sand has spilled to finish this city. Undo, or start again."
+} else if play.is_bowing {
+  while_bowing()
+} else {
+  between_strokes()
+}
+
+fn while_bowing() -> Text {
+  if @ready.is_empty() { return "The plate sings the {play.note.title}. Slide along the rim to steer the sand." }
+  "There’s enough sand on {listed(@ready)}. Lift the bow!"
+}
+
+fn between_strokes() -> Text {
+  if play.is_finished { return "{play.game.city.title} is finished." }
+  if play.is_carrying { return "Set the clamp on the rim, and a still line will run to it." }
+  if not play.just_raised.is_empty() {
+    return "You’ve raised {listed(play.just_raised)}. The weight bends every figure."
+  }
+
+  if play.game.strokes == 0 { return "Press and hold the plate’s rim to bow it. The sand will gather on the blue line." }
+  tips[(play.game.strokes - 1) / strokes_per_tip % tips.size]
+}
+
+const strokes_per_tip = 3
+const tips = [
+  "Each stretch of the rim has its own figure. Find a blue line that crosses a footprint.",
+  "Sand runs to the nearest line, so bunch it with one figure and carry it with the next.",
+  "If no line goes your way, drag a red clamp to the rim for a new set of figures.",
+  "Where a line runs off the rim, sand will follow it. Keep those strokes short.",
+]
+
+fn listed(buildings: [Building]) -> Text {
+  buildings.map(building => "the {building.title}").join(" and ")
+}
