@@ -67,7 +67,7 @@ canvas {
 
 /* The plan and the ledger */
 
-aside h2 {
+aside section h2 {
   margin: 0 0 8px;
   color: var(--faint-ink);
   font: 600 0.7rem/1 var(--font-sans);
@@ -160,3 +160,8 @@ aside h2 {
   text-wrap: balance;
   pointer-events: none;
 }
+
+dialog.help { width: min(36rem, 100vw - 24px); background: var(--paper); color: var(--ink) }
+.help header { display: flex; align-items: center; justify-content: space-between }
+.help h2 { margin: 0; font: italic 400 1.7rem/1.1 var(--serif) }
+.help p { color: var(--ink); font: 1.02rem/1.4 var(--serif) }

@@ -1,9 +1,10 @@
 import ./caption { Caption }
+import ./keys
 import ./panel
 import ./stage { Stage }
 
 view Page() {
-  <main class="light">
+  <main class="light" on.keydown={keys.press(event, event.target_is_self or stage.has_focus)} on.keyup={keys.release(event)}>
     <aside>
       <h1>"The City the Plate Sang"</h1>
       <panel.Cities/>

@@ -2,6 +2,8 @@
 import icons { Icon }
 import ./game/cities { City }
 import ./game/game { Progress }
+import ./help { HelpButton }
+import ./picture
 import ./play
 
 pub view Cities() {
@@ -17,8 +19,16 @@ pub view Cities() {
 
 pub view Controls() {
   <div class="controls">
-    <button disabled={not play.can_undo} on.click={play.take_back()}><Icon name={icons.undo_2}/>"Undo"</button>
-    <button disabled={play.game.ticks == 0} on.click={play.start_again()}><Icon name={icons.rotate_ccw}/>"Start again"</button>
+    <button disabled={not play.can_undo} on.click={play.take_back()}>
+      <Icon name={icons.undo_2}/>"Undo"
+    </button>
+    <button disabled={play.game.ticks == 0} on.click={play.start_again()}>
+      <Icon name={icons.rotate_ccw}/>"Start again"
+    </button>
+    <button aria-pressed={picture.is_overhead} on.click={picture.turn_view()}>
+      <Icon name={icons.map}/>"From above"
+    </button>
+    <HelpButton/>
   </div>
 }
 

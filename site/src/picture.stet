@@ -22,6 +22,7 @@ import ./scene/skyline { Rising }
 const rising_seconds = 1.8
 
 pub var pose = camera.seated
+pub var is_overhead = false
 var clock = 0.0
 
 // How hard the plate is ringing, from 0 to 1. It swells and dies away with each stroke.
@@ -35,7 +36,17 @@ live models = @city.sites().map(site => Frozen.of(model.model_on(site)))
 live still_lines = play.figure.still_lines()
 live dial_figures = Note.all.map(note => Figure(note.middle(), play.load).still_lines())
 
+pub fn turn_view() { @is_overhead = not @is_overhead }
+
+// The camera arrives exactly in the end, so that the ground stops being drawn again.
+fn glide_to(wanted: Pose, seconds: F64) {
+  gap = wanted - @pose
+  is_there = gap.target.length() + gap.bearing.abs() + gap.tilt.abs() + gap.distance.abs() < 0.003
+  @pose = if is_there { wanted } else { @pose + gap * min(seconds * 5.0, 1.0) }
+}
+
 pub fn pass_time(seconds: F64) {
+  glide_to(if @is_overhead { camera.overhead } else { camera.seated }, seconds)
   @clock += seconds
   @ringing = mix(@ringing, if play.is_bowing { 1.0 } else { 0.0 }, min(seconds * 10.0, 1.0))
   @ages = Map.of(play.game.raised, building => (building, (@ages.get(building) else 0.0) + seconds))

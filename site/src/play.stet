@@ -63,6 +63,18 @@ pub fn move_bow(notch: Notch) {
   if not @is_carrying { @tools.move_bow(notch) }
 }
 
+pub fn step_bow(notches: Int) {
+  if not @is_carrying { @tools.step_bow(notches) }
+}
+
+pub fn clamp_at_bow() {
+  if not @is_carrying { @tools.set_clamp(@tools.bow) }
+}
+
+pub fn remove_clamps() {
+  if not @is_carrying { @tools.remove_clamps() }
+}
+
 pub fn lower_bow() {
   if @hand is not :empty or @game.is_finished() { return }
   @hand = :bowing(Frozen.of(@game))

@@ -7,13 +7,18 @@ import ./pointer
 import ./scene/camera { Camera }
 import ./scene/painter { Painter }
 
+pub var has_focus = false
+
 pub view Stage() {
   <canvas id="ground" aria-hidden="true"></canvas>
   <canvas
     id="plate"
-    role="img"
+    role="application"
+    tabindex="0"
     aria-label="The plate, with the bow on the {play.note.title} and {play.tools.clamps.size.with_noun("clamp", "clamps")} set"
     class={pointer.cursor}
+    on.focus={@has_focus = true}
+    on.blur={@has_focus = false}
     on.pointerdown={pointer.press(event)}
     on.pointermove={pointer.move(event)}
     on.pointerup={pointer.release(event)}

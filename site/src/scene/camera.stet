@@ -14,6 +14,14 @@ pub const seated = Pose {
   distance: 4.4,
 }
 
+// From above, no building hides the sand.
+pub const overhead = Pose {
+  target: lifted(point(0.0, 0.1), 0.0),
+  bearing: south,
+  tilt: 89.0.to_radians(),
+  distance: 5.7,
+}
+
 // Nothing is drawn that's closer to the eye than this.
 const nearest = 0.08
 

@@ -1,0 +1,50 @@
+// What the keyboard does.
+import widgets/shortcuts { Command }
+import ./picture
+import ./plate/rim { notches_per_note }
+import ./play
+
+pub type Action = step(notches: Int) | clamp | unclamp | undo | turn_view
+
+pub const commands: List<Command<Action>> = [
+  Command { id: :step(1), label: "Move the bow counterclockwise", keys: "right" },
+  Command { id: :step(-1), label: "Move the bow clockwise", keys: "left" },
+  Command { id: :step(notches_per_note), label: "Go up a note", keys: "up" },
+  Command { id: :step(-notches_per_note), label: "Go down a note", keys: "down" },
+  Command { id: :clamp, label: "Set a clamp where the bow is", keys: "c" },
+  Command { id: :unclamp, label: "Take the clamps off", keys: "x" },
+  Command { id: :undo, label: "Undo a stroke", keys: "mod+z" },
+  Command { id: :turn_view, label: "Look from above", keys: "v" },
+]
+
+var listener = shortcuts.Listener()
+var is_space_down = false
+
+// `is_on_table` is false when a button has the focus, since Space has to press that.
+pub fn press(event: KeyEvent, is_on_table: Bool) {
+  if event.key == " " and is_on_table {
+    event.prevent_default()
+    if event.repeat { return }
+    @is_space_down = true
+    play.lower_bow()
+  } else if @listener.press(event, commands) is some(action) {
+    run(action)
+    Window.focus("plate")
+  }
+}
+
+pub fn release(event: KeyEvent) {
+  if event.key != " " or not @is_space_down { return }
+  @is_space_down = false
+  if play.is_bowing { play.let_go() }
+}
+
+fn run(action: Action) {
+  match action {
+    :step(notches) => play.step_bow(notches)
+    :clamp => play.clamp_at_bow()
+    :unclamp => play.remove_clamps()
+    :undo => play.take_back()
+    :turn_view => picture.turn_view()
+  }
+}

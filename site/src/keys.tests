@@ -1,0 +1,47 @@
+import test_tabs { css, wait }
+import ./helpers { counts, ledger, open_studio, plate }
+
+with test_tabs
+
+test "the arrows move the bow, C and X work the clamps, and Space bows" {
+  tab = open_studio()
+  for key in ["up", "up", "c", "down"] { tab.press(key) }
+  expect tab.name_of(plate()) == "The plate, with the bow on the Star and 1 clamp set"
+  for key in ["x", "down", "left", "left", "left"] { tab.press(key) }
+  tab.key_down("space")
+  wait(2s)
+  tab.key_up("space")
+  expect ledger(tab) == ["5,350", "650", "0"]
+}
+
+test "undoing in the middle of a stroke ends it, though Space is still held" {
+  tab = open_studio()
+  poured = counts(tab)
+  tab.key_down("space")
+  wait(1s)
+  expect counts(tab) != poured
+  tab.press("ctrl+z")
+  tab.key_repeat("space")
+  wait(500ms)
+  tab.key_up("space")
+  expect counts(tab) == poured and tab.is_disabled("Undo")
+}
+
+test "Space presses a button that has the focus, and doesn't bow" {
+  tab = open_studio()
+  tab.focus("From above")
+  tab.key_down("space")
+  wait(500ms)
+  tab.key_up("space")
+  expect tab.attribute("From above", "aria-pressed") == "true" and tab.is_disabled("Undo")
+}
+
+test "a stroke doesn't carry on in another city, or behind the help" {
+  tab = open_studio()
+  tab.key_down("space")
+  wait(250ms)
+  tab.click(each("Cantilena", "How to play"))
+  resting = counts(tab)
+  wait(500ms)
+  expect counts(tab) == resting
+}
