@@ -1,5 +1,8 @@
 // The line above the plate, which says what's happening and what to try next.
+import ./game/architect { Advice }
 import ./game/cities { Building }
+import ./hints
+import ./plate/rim
 import ./play
 
 pub view Caption() {
@@ -9,6 +12,8 @@ pub view Caption() {
 live ready = play.progress.filter(plot => plot.has_enough()).map(plot => plot.site.building)
 live words = if play.spare < 0 {
   "Too much sand has spilled to finish this city. Undo, or start again."
+} else if hints.play_on.running and not play.is_finished {
+  "The architect has the bow. Press the rim to take it back."
 } else if play.is_bowing {
   while_bowing()
 } else {
@@ -16,6 +21,7 @@ live words = if play.spare < 0 {
 }
 
 fn while_bowing() -> Text {
+  if @ready.is_empty() and hints.advice is some(advice) { return spoken(advice) }
   if @ready.is_empty() { return "The plate sings the {play.note.title}. Slide along the rim to steer the sand." }
   "There’s enough sand on {listed(@ready)}. Lift the bow!"
 }
@@ -23,12 +29,19 @@ fn while_bowing() -> Text {
 fn between_strokes() -> Text {
   if play.is_finished { return "{play.game.city.title} is finished." }
   if play.is_carrying { return "Set the clamp on the rim, and a still line will run to it." }
+  if hints.is_thinking { return "The architect is thinking…" }
+  if hints.advice is some(advice) { return spoken(advice) }
   if not play.just_raised.is_empty() {
     return "You’ve raised {listed(play.just_raised)}. The weight bends every figure."
   }
 
   if play.game.strokes == 0 { return "Press and hold the plate’s rim to bow it. The sand will gather on the blue line." }
   tips[(play.game.strokes - 1) / strokes_per_tip % tips.size]
+}
+
+fn spoken(advice: Advice) -> Text {
+  notes = advice.notches.map(notch => rim.note_at(notch).title).join(", then ")
+  "For the {advice.toward.title}, hold each green mark for a second: {notes}."
 }
 
 const strokes_per_tip = 3

@@ -1,10 +1,11 @@
 // What the keyboard does.
 import widgets/shortcuts { Command }
+import ./hints
 import ./picture
 import ./plate/rim { notches_per_note }
 import ./play
 
-pub type Action = step(notches: Int) | clamp | unclamp | undo | turn_view
+pub type Action = step(notches: Int) | clamp | unclamp | undo | hint | turn_view
 
 pub const commands: List<Command<Action>> = [
   Command { id: :step(1), label: "Move the bow counterclockwise", keys: "right" },
@@ -14,6 +15,7 @@ pub const commands: List<Command<Action>> = [
   Command { id: :clamp, label: "Set a clamp where the bow is", keys: "c" },
   Command { id: :unclamp, label: "Take the clamps off", keys: "x" },
   Command { id: :undo, label: "Undo a stroke", keys: "mod+z" },
+  Command { id: :hint, label: "Ask for a hint", keys: "h" },
   Command { id: :turn_view, label: "Look from above", keys: "v" },
 ]
 
@@ -26,6 +28,7 @@ pub fn press(event: KeyEvent, is_on_table: Bool) {
     event.prevent_default()
     if event.repeat { return }
     @is_space_down = true
+    hints.stand_back()
     play.lower_bow()
   } else if @listener.press(event, commands) is some(action) {
     run(action)
@@ -41,10 +44,14 @@ pub fn release(event: KeyEvent) {
 
 fn run(action: Action) {
   match action {
-    :step(notches) => play.step_bow(notches)
+    :step(notches) => {
+      hints.stand_back()
+      play.step_bow(notches)
+    }
     :clamp => play.clamp_at_bow()
     :unclamp => play.remove_clamps()
     :undo => play.take_back()
+    :hint => hints.ask()
     :turn_view => picture.turn_view()
   }
 }

@@ -3,6 +3,7 @@ import icons { Icon }
 import ./game/cities { City }
 import ./game/game { Progress }
 import ./help { HelpButton }
+import ./hints
 import ./picture
 import ./play
 
@@ -18,7 +19,17 @@ pub view Cities() {
 }
 
 pub view Controls() {
+  live is_over = play.is_finished or play.spare < 0
+
   <div class="controls">
+    <button disabled={@is_over} on.click={hints.ask()}><Icon name={icons.lightbulb}/>"Hint"</button>
+    <button
+      disabled={@is_over}
+      aria-pressed={hints.play_on.running}
+      on.click={if hints.play_on.running { hints.stand_back() } else { hints.play_on() }}
+    >
+      <Icon name={icons.music}/>"Play for me"
+    </button>
     <button disabled={not play.can_undo} on.click={play.take_back()}>
       <Icon name={icons.undo_2}/>"Undo"
     </button>

@@ -2,6 +2,7 @@
 import browser
 import ./game/cities { Building, City }
 import ./geometry { Point, eased, mix }
+import ./hints
 import ./model/model
 import ./plate/figure { Figure }
 import ./plate/rim { Note }
@@ -82,6 +83,7 @@ pub fn draw_life(painter: Painter) {
   }
 
   labels.draw(painter, play.progress)
+  if hints.advice is some(advice) { labels.draw_marks(painter, advice.notches, @clock) }
   bow.draw(painter, play.tools.bow, (@clock * 4.0).sin() * @ringing)
 }
 

@@ -6,6 +6,7 @@ import ./game/game { Game }
 import ./game/saves { SavedGame, Saves }
 import ./game/tools { Tools, clamp_count }
 import ./geometry { Point }
+import ./hints
 import ./plate/figure { Figure }
 import ./plate/hopping { ticks_per_second }
 import ./plate/rim { Notch }
@@ -31,6 +32,7 @@ pub var just_raised = List<Building>()
 
 // The part of a tick that's left over from the last frame.
 var ticks_owed = 0.0
+var last_tick: Int? = none
 
 pub live is_bowing = @hand is :bowing(_)
 pub live is_carrying = @hand is :carrying(_, _, _)
@@ -68,17 +70,26 @@ pub fn step_bow(notches: Int) {
 }
 
 pub fn clamp_at_bow() {
+  hints.forget()
   if not @is_carrying { @tools.set_clamp(@tools.bow) }
 }
 
 pub fn remove_clamps() {
+  hints.forget()
   if not @is_carrying { @tools.remove_clamps() }
 }
 
-pub fn lower_bow() {
+pub fn place_clamps(notches: [Notch]) {
+  @tools.remove_clamps()
+  for notch in notches { @tools.set_clamp(notch) }
+}
+
+// With `for_ticks`, the bow lifts by itself after exactly that long.
+pub fn lower_bow(for_ticks: Size? = none) {
   if @hand is not :empty or @game.is_finished() { return }
   @hand = :bowing(Frozen.of(@game))
   @ticks_owed = 0.0
+  @last_tick = for_ticks.map(ticks => @game.ticks + ticks)
 }
 
 // Lifts the bow, or puts down the clamp that's being carried.
@@ -86,6 +97,7 @@ pub fn let_go() {
   if @hand is :bowing(before) and before.ticks != @game.ticks {
     @history.record(before.value)
     @just_raised = @game.settle()
+    hints.stroke_ended(@tools.bow, not @just_raised.is_empty())
     save()
   }
 
@@ -97,6 +109,7 @@ pub fn take_back() {
   interrupt()
   if not @history.undo(edit @game) { return }
   @just_raised = []
+  hints.forget()
   save()
 }
 
@@ -110,10 +123,12 @@ pub fn start_again() {
 fn clear_table() {
   @tools = Tools()
   @just_raised = []
+  hints.forget()
 }
 
 // A stroke that's cut short still counts, but a clamp goes back to where it came from.
 pub fn interrupt() {
+  hints.stand_back()
   if @hand is :carrying(_, before, _) { @tools = before }
   let_go()
 }
@@ -121,6 +136,7 @@ pub fn interrupt() {
 // `from` is the clamp's notch, or none for one that's lying on the table.
 pub fn pick_up_clamp(at: Point, from: Notch?) {
   if @hand is not :empty { return }
+  hints.forget()
   var without = copy @tools
   if from is some(notch) { without.remove_clamp(notch) }
   @hand = :carrying(at, @tools, without)
@@ -148,7 +164,9 @@ pub live clamps_on_table =
 pub fn pass_time(seconds: F64) {
   if not @is_bowing { return }
   @ticks_owed += seconds * F64(ticks_per_second)
-  ticks = @ticks_owed.round().to_int_clamped(0, ticks_per_second)
+  most = if @last_tick is some(last) { last - @game.ticks } else { ticks_per_second }
+  ticks = @ticks_owed.round().to_int_clamped(0, most)
   @ticks_owed -= F64(ticks)
   @game.shake(@figure, ticks)
+  if @last_tick == @game.ticks { let_go() }
 }

@@ -1,5 +1,6 @@
 // What a mouse or a finger does on the table.
 import ./geometry { Point, point }
+import ./hints
 import ./picture
 import ./plate/rim { Notch }
 import ./play
@@ -49,6 +50,7 @@ fn is_on_clamp(at: Point, clamp: Point) -> Bool {
 pub fn press(event: PointerEvent) {
   if event.button != 0 or @pressed_id is not none { return }
   at = place_of(event) else return
+  hints.stand_back()
   move(event)
   match @target {
     :nothing => return
@@ -60,6 +62,7 @@ pub fn press(event: PointerEvent) {
 }
 
 pub fn move(event: PointerEvent) {
+  if hints.play_on.running { return }
   if @pressed_id is some(id) and id != event.id { return }
   at = place_of(event) else return
   if @pressed_id is none { @target = target_at(at) }

@@ -1,7 +1,8 @@
-// The tags that say how much sand each footprint has.
+// The tags that say how much sand each footprint has, and the marks that say where to bow.
 import browser
 import ../game/game { Progress }
 import ../geometry { level, lifted, point }
+import ../plate/rim { Notch }
 import ./painter { Painter, serif }
 
 pub fn draw(painter: Painter, progress: [Progress]) {
@@ -38,4 +39,18 @@ fn draw_tag(painter: Painter, plot: Progress) {
   pen.fill_rect(left, top + height, width * plot.share(), 3)
   pen.fill_style = "#fff"
   pen.fill_text(title, at.x, top + height / 2.0 + 1.0)
+}
+
+// The first mark pulses. One that repeats an earlier notch is set further out.
+pub fn draw_marks(painter: Painter, notches: [Notch], clock: F64) {
+  for i, notch in notches {
+    repeats = notches[..i].count(earlier => earlier == notch)
+    at = lifted(rim.place_of(notch) * (1.06 + 0.09 * F64(repeats)), 0.0)
+    if i == 0 { painter.ball(at, 0.058 + 0.008 * (clock * 5.0).sin(), "#3fbf6a70") }
+    painter.ball(at, 0.04, "#23803f")
+    pixel = painter.camera.pixel_of(at)
+    painter.pen.font = "bold {(0.056 * painter.camera.scale_at(at)).round()}px sans-serif"
+    painter.pen.fill_style = "#fff"
+    painter.pen.fill_text("{i + 1}", pixel.x, pixel.y + 1.0)
+  }
 }

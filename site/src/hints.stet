@@ -1,0 +1,65 @@
+// The architect's help: a few strokes marked on the rim, or the whole city played for you.
+import worker
+import ./game/architect { Advice }
+import ./plate/rim { Notch }
+import ./play
+
+// The strokes that are still to be made.
+pub var advice: Advice? = none
+pub var is_thinking = false
+
+pub action ask() {
+  skip if running
+
+  play_on.stop()
+  await think()
+}
+
+pub action play_on() {
+  skip if running
+
+  ask.stop()
+  play.let_go()
+  loop {
+    if @advice is none { await think() }
+    notch = @advice?.notches.first() else return
+    play.move_bow(notch)
+    await sleep(700ms)
+    play.lower_bow(for_ticks: architect.stroke_ticks)
+    await until not play.is_bowing
+    await sleep(if play.just_raised.is_empty() { 200ms } else { 2s })
+  }
+}
+
+// Rehearsing can take a second, so it's done off the page's own thread where that's possible.
+fn think() {
+  play.let_go()
+  @is_thinking = true
+  (game, clamps) = (copy play.game, copy play.tools.clamps)
+  answer = await worker.run(() => architect.advise(game, clamps))
+  @advice = answer else architect.advise(game, clamps)
+  @is_thinking = false
+  if @advice is some(advice) { play.place_clamps(advice.clamps) }
+}
+
+// Call this when the player takes a hand, since what's being worked out would be out of date.
+pub fn stand_back() {
+  if play_on.running { play.let_go() }
+  ask.stop()
+  play_on.stop()
+  @is_thinking = false
+}
+
+pub fn forget() {
+  stand_back()
+  @advice = none
+}
+
+// The rest of the advice only holds if it was followed, and if no building has changed the plate.
+pub fn stroke_ended(notch: Notch, has_raised: Bool) {
+  var rest = @advice.take() else return
+  advised = rest.notches.remove(0)
+  if rim.gap(advised, notch) <= 1 and not has_raised and not rest.notches.is_empty() {
+    @advice = rest
+  }
+}

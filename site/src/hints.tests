@@ -1,0 +1,58 @@
+import test_tabs { BrowserTab, becomes_true, css, wait }
+import ./geometry { lifted, point }
+import ./helpers { caption, color_at, counts, ledger, open_studio, point_to, stroke }
+
+with test_tabs
+
+fn is_marked(tab: BrowserTab, notch: Notch) -> Bool {
+  color = color_at(tab, lifted(rim.place_of(notch) * 1.06 + point(0.028, 0.0), 0.0))
+  color.a == 255 and color.g > color.r + 50
+}
+
+test "doing what a hint says raises the building that it names" {
+  tab = open_studio()
+  tab.click("Hint")
+  wait(500ms)
+  expect caption(tab) == "For the Rotunda, hold each green mark for a second: Wheel, then Compass."
+  expect is_marked(tab, 62) and is_marked(tab, 42)
+  stroke(tab, 62, 1s)
+  wait(250ms)
+  expect caption(tab).ends_with(": Compass.") and not is_marked(tab, 62)
+  stroke(tab, 42, 1s)
+  expect tab.texts(css(".raised .name")) == ["Rotunda"]
+}
+
+test "a hint goes once it no longer applies" {
+  tab = open_studio()
+  tab.click("Hint")
+  wait(500ms)
+  match each(0..3) {
+    0 => stroke(tab, 100, 250ms)
+    1 => tab.press("c")
+    else => tab.click("Carillon")
+  }
+
+  wait(250ms)
+  expect not caption(tab).contains("green mark") and not is_marked(tab, 42)
+}
+
+test "the architect stops playing when asked, even in the middle of a stroke" {
+  tab = open_studio()
+  poured = counts(tab)
+  tab.click("Play for me")
+  expect becomes_true(3s, () => counts(tab) != poured)
+  tab.click(each("Play for me", "Hint", "Start again"))
+  resting = counts(tab)
+  wait(2s)
+  expect counts(tab) == resting and tab.attribute("Play for me", "aria-pressed") == "false"
+}
+
+test "the architect finishes Aubade, and a pointer that passes by doesn't jog the bow" {
+  set_time_limit(3m)
+  tab = open_studio()
+  tab.click("Play for me")
+  wait(1s)
+  point_to(tab, rim.place_of(90))
+  wait(32s)
+  expect ledger(tab) == ["3,797", "2,060", "143"]
+}
