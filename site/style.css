@@ -165,3 +165,24 @@ dialog.help { width: min(36rem, 100vw - 24px); background: var(--paper); color: 
 .help header { display: flex; align-items: center; justify-content: space-between }
 .help h2 { margin: 0; font: italic 400 1.7rem/1.1 var(--serif) }
 .help p { color: var(--ink); font: 1.02rem/1.4 var(--serif) }
+
+.plaque {
+  position: absolute;
+  inset: auto 12px 18px;
+  z-index: 2;
+  display: flex;
+  flex-wrap: wrap;
+  align-items: center;
+  justify-content: center;
+  gap: 8px;
+  width: fit-content;
+  margin: 0 auto;
+  padding: 10px 14px 10px 20px;
+  border-radius: 3px;
+  background: var(--paper);
+  box-shadow: 0 6px 24px #0008;
+}
+
+.plaque h2 { margin: 0; font: italic 400 1.5rem/1.1 var(--serif) }
+.plaque p { margin: 0 14px 0 0; color: var(--faint-ink); font: 0.95rem/1.4 var(--serif) }
+.plaque button { min-width: 5.5rem }

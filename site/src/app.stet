@@ -1,10 +1,16 @@
 import ./caption { Caption }
+import ./finale { Plaque }
 import ./keys
 import ./panel
+import ./play
 import ./stage { Stage }
 
 view Page() {
-  <main class="light" on.keydown={keys.press(event, event.target_is_self or stage.has_focus)} on.keyup={keys.release(event)}>
+  <main
+    class="light"
+    on.keydown={keys.press(event, event.target_is_self or stage.has_focus)}
+    on.keyup={keys.release(event)}
+  >
     <aside>
       <h1>"The City the Plate Sang"</h1>
       <panel.Cities/>
@@ -12,6 +18,10 @@ view Page() {
       <panel.Ledger/>
       <panel.Controls/>
     </aside>
-    <section class="stage"><Stage/><Caption/></section>
+    <section class="stage">
+      <Stage/>
+      <Caption/>
+      if play.is_finished { <Plaque/> }
+    </section>
   </main>
 }

@@ -1,4 +1,5 @@
 // The line above the plate, which says what's happening and what to try next.
+import ./finale
 import ./game/architect { Advice }
 import ./game/cities { Building }
 import ./hints
@@ -10,6 +11,7 @@ pub view Caption() {
 }
 
 live ready = play.progress.filter(plot => plot.has_enough()).map(plot => plot.site.building)
+
 live words = if play.spare < 0 {
   "Too much sand has spilled to finish this city. Undo, or start again."
 } else if hints.play_on.running and not play.is_finished {
@@ -22,20 +24,30 @@ live words = if play.spare < 0 {
 
 fn while_bowing() -> Text {
   if @ready.is_empty() and hints.advice is some(advice) { return spoken(advice) }
-  if @ready.is_empty() { return "The plate sings the {play.note.title}. Slide along the rim to steer the sand." }
+  if @ready.is_empty() {
+    return "The plate sings the {play.note.title}. Slide along the rim to steer the sand."
+  }
+
   "There’s enough sand on {listed(@ready)}. Lift the bow!"
 }
 
 fn between_strokes() -> Text {
+  if finale.passing is some(building) { return story_of(building) }
   if play.is_finished { return "{play.game.city.title} is finished." }
-  if play.is_carrying { return "Set the clamp on the rim, and a still line will run to it." }
+  if play.is_carrying {
+    return "Set the clamp on the rim, and a still line will run to it."
+  }
+
   if hints.is_thinking { return "The architect is thinking…" }
   if hints.advice is some(advice) { return spoken(advice) }
   if not play.just_raised.is_empty() {
     return "You’ve raised {listed(play.just_raised)}. The weight bends every figure."
   }
 
-  if play.game.strokes == 0 { return "Press and hold the plate’s rim to bow it. The sand will gather on the blue line." }
+  if play.game.strokes == 0 {
+    return "Press and hold the plate’s rim to bow it. The sand will gather on the blue line."
+  }
+
   tips[(play.game.strokes - 1) / strokes_per_tip % tips.size]
 }
 
@@ -45,12 +57,26 @@ fn spoken(advice: Advice) -> Text {
 }
 
 const strokes_per_tip = 3
+
 const tips = [
   "Each stretch of the rim has its own figure. Find a blue line that crosses a footprint.",
   "Sand runs to the nearest line, so bunch it with one figure and carry it with the next.",
   "If no line goes your way, drag a red clamp to the rim for a new set of figures.",
   "Where a line runs off the rim, sand will follow it. Keep those strokes short.",
 ]
+
+table story_of(building: Building) -> Str {
+  :colonnade   => "The Colonnade, where the city walks in the evening."
+  :rotunda     => "The Rotunda, which still hums if you stand in the middle."
+  :observatory => "The Observatory, whose astronomers have mapped the studio ceiling."
+  :harbour     => "The Harbour, at the very edge of the known world."
+  :temple      => "The Temple, raised in memory of the grains that fell."
+  :theatre     => "The Theatre, where every opera has ten notes."
+  :campanile   => "The Campanile, whose bell is tuned to the plate."
+  :gate        => "The Gate, which has never had a wall to go with it."
+  :parliament  => "The Parliament, where everything settles in the end."
+  :aqueduct    => "The Aqueduct, built along a line that once stood still."
+}
 
 fn listed(buildings: [Building]) -> Text {
   buildings.map(building => "the {building.title}").join(" and ")

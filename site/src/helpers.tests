@@ -48,7 +48,7 @@ pub fn ledger(tab: BrowserTab) -> List<Text> { tab.texts(css(".ledger dd")) }
 pub fn counts(tab: BrowserTab) -> List<Text> { tab.texts(css(".count")) }
 
 // A second's bowing at each of these notches finishes the city.
-table solution_of(city: City) -> List<Notch> {
+pub table solution_of(city: City) -> List<Notch> {
   :aubade    => [62, 42, 30, 10, 22, 26, 2, 102, 58, 106, 22]
   :cantilena => [10, 18, 10, 26, 34, 106, 82, 46, 22, 74]
   :carillon  => [30, 2, 54, 2, 14, 34, 50, 10, 18, 70, 22, 46]

@@ -34,6 +34,7 @@ fn place_of(event: PointerEvent) -> Point? {
 }
 
 fn target_at(at: Point) -> Target {
+  if play.is_finished { return :nothing }
   for notch in play.tools.clamps {
     if is_on_clamp(at, rim.place_of(notch)) { return :clamp(notch) }
   }

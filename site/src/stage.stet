@@ -1,5 +1,6 @@
 // The canvases, and the loop that draws on them.
 import browser
+import ./finale
 import ./geometry { point }
 import ./picture
 import ./play
@@ -44,6 +45,7 @@ fn animate(canvas: HTMLCanvasElement) {
     seconds = min(now - (last_frame else now), 250.0) / 1000.0
     last_frame = now
     play.pass_time(seconds)
+    finale.pass_time(seconds)
     picture.pass_time(seconds)
   }
 }

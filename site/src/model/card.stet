@@ -49,6 +49,13 @@ pub fn stack(parts: [Part]) -> Part {
 
 pub fn Part.center(self) -> Point { @low.mix(@high, 0.5).xy() }
 
+pub fn Part.faces(self) -> List<Face> {
+  match @content {
+    :solid(faces) => faces
+    :stack(parts) | :group(parts) => parts.flat_map(part => part.faces())
+  }
+}
+
 fn Part.with_faces(self, change: fn(Face) -> Face) -> Part {
   Part(match @content {
     :solid(faces) => :solid(faces.map(face => change(face)))

@@ -55,14 +55,14 @@ fn pediment(half_width: F64, half_depth: F64) -> Part {
 
 fn colonnade() -> Design {
   pair = [column(0.007, 0.1).at(0.0, -0.034), column(0.007, 0.1).at(0.0, 0.034)]
-  bay = stack([group(pair), block(0.0205, 0.044, 0.014), roof(0.0205, 0.048, 0.02, 0.0205)])
+  bay = stack([group(pair), block(0.0235, 0.044, 0.014), roof(0.0235, 0.046, 0.02, 0.0235)])
   pavilion = stack([
     archway(0.037, 0.046, 0.125, 0.019),
     block(0.04, 0.05, 0.014),
     dome(0.034, 0.038, sides: 12),
     spire(0.003, 0.03).made_of(:gilt),
   ])
-  pieces = row(pavilion, 3, 0.26) + row(bay, 4, 0.04).flat_map(part => row(part, 2, 0.26))
+  pieces = row(pavilion, 3, 0.26) + row(bay, 4, 0.046).flat_map(part => row(part, 2, 0.26))
   standing_on(row(block(0.0255, 0.055, step), 12, 0.05), pieces)
 }
 

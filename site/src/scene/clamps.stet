@@ -25,5 +25,5 @@ pub fn draw(painter: Painter, at: Point) {
   outward = at.normalize_or_zero()
   shadow = circle(at + outward * 0.07 + shadow_fall * 0.03, 0.055, sides: 20)
   painter.fill(level(shadow, desk.height), "#00000028")
-  skyline.draw_part(painter, clamp.turned(angle_of(at)).at(at.x, at.y, z: desk.height), 1.0)
+  skyline.draw_part(painter, clamp.turned(angle_of(at)).at(at.x, at.y, z: desk.height), 1.0, 0.0)
 }

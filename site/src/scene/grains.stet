@@ -1,7 +1,8 @@
 // The sand, on the plate and on the table.
 import browser
+import ../game/cities { Site }
 import ../game/sand { Grain }
-import ../geometry { lifted }
+import ../geometry { lifted, polar }
 import ../plate/figure { Figure }
 import ../plate/hopping { luck }
 import ./desk
@@ -26,6 +27,19 @@ pub fn draw_loose(painter: Painter, grains: [Grain], figure: Figure, ringing: F6
       height = highest_leap * throw * 4.0 * flight * (1.0 - flight)
       painter.speck(lifted(grain.at, height), grain_width)
     }
+  }
+}
+
+// While a building rises, the grains that it's made of whirl up round it and fade into the card.
+pub fn draw_whirl(painter: Painter, grains: [Grain], site: Site, growth: F64) {
+  center = site.footprint.center
+  painter.pen.fill_style = "rgb(255 226 160 / {1.0 - growth.powi(3)})"
+  for number, grain in grains {
+    if grain.fate != :built(site.building) { continue }
+    eagerness = luck(number, 2) + 1.0
+    offset =
+      (grain.at - center).rotate(polar(1.0 + 0.2 * growth, growth * (1.0 + 2.0 * eagerness.x)))
+    painter.speck(lifted(center + offset, growth * 0.19 * eagerness.y), grain_width)
   }
 }
 

@@ -46,7 +46,10 @@ pub fn draw_marks(painter: Painter, notches: [Notch], clock: F64) {
   for i, notch in notches {
     repeats = notches[..i].count(earlier => earlier == notch)
     at = lifted(rim.place_of(notch) * (1.06 + 0.09 * F64(repeats)), 0.0)
-    if i == 0 { painter.ball(at, 0.058 + 0.008 * (clock * 5.0).sin(), "#3fbf6a70") }
+    if i == 0 {
+      painter.ball(at, 0.058 + 0.008 * (clock * 5.0).sin(), "#3fbf6a70")
+    }
+
     painter.ball(at, 0.04, "#23803f")
     pixel = painter.camera.pixel_of(at)
     painter.pen.font = "bold {(0.056 * painter.camera.scale_at(at)).round()}px sans-serif"
