@@ -30,6 +30,9 @@ aside {
   overflow-y: auto;
 }
 
+aside > header { display: flex; align-items: start; justify-content: space-between; gap: 16px }
+aside > header button:not(:hover) { background: none; color: var(--faint-ink) }
+
 h1 {
   margin: 0;
   font: italic 400 2rem/1.02 var(--serif);

@@ -12,7 +12,7 @@ view Page() {
     on.keyup={keys.release(event)}
   >
     <aside>
-      <h1>"The City the Plate Sang"</h1>
+      <panel.Title/>
       <panel.Cities/>
       <panel.Buildings/>
       <panel.Ledger/>

@@ -5,6 +5,7 @@ import ./game/cities { Building }
 import ./hints
 import ./plate/rim
 import ./play
+import ./voice
 
 pub view Caption() {
   <p class="caption" role="status">{@words}</p>
@@ -25,7 +26,7 @@ live words = if play.spare < 0 {
 fn while_bowing() -> Text {
   if @ready.is_empty() and hints.advice is some(advice) { return spoken(advice) }
   if @ready.is_empty() {
-    return "The plate sings the {play.note.title}. Slide along the rim to steer the sand."
+    return "The {play.note.title}, at {voice.hertz.to_fixed(0)} Hz. Slide along the rim to steer."
   }
 
   "There’s enough sand on {listed(@ready)}. Lift the bow!"

@@ -6,6 +6,21 @@ import ./help { HelpButton }
 import ./hints
 import ./picture
 import ./play
+import ./voice
+
+pub view Title() {
+  <header>
+    <h1>"The City the Plate Sang"</h1>
+    <button
+      class="ghost icon"
+      aria-label="Sound"
+      aria-pressed={voice.is_on}
+      on.click={voice.toggle()}
+    >
+      <Icon name={if voice.is_on { icons.volume_2 } else { icons.volume_x }}/>
+    </button>
+  </header>
+}
 
 pub view Cities() {
   <div class="cities" role="group" aria-label="Cities">
