@@ -189,3 +189,21 @@ dialog.help { width: min(36rem, 100vw - 24px); background: var(--paper); color: 
 .plaque h2 { margin: 0; font: italic 400 1.5rem/1.1 var(--serif) }
 .plaque p { margin: 0 14px 0 0; color: var(--faint-ink); font: 0.95rem/1.4 var(--serif) }
 .plaque button { min-width: 5.5rem }
+
+/* In a window that's taller than it's wide, the table comes between the title and the rest. */
+@media (max-width: 900px) and (orientation: portrait) {
+  main { display: flex; flex-direction: column; gap: 14px; height: auto; min-height: 100dvh; padding: 12px 0 24px }
+  aside { display: contents }
+  aside > * { order: 3; margin-inline: 16px }
+  aside > header, .cities { order: 0; align-items: center }
+  h1 { font-size: 1.6rem }
+  .cities { margin-top: -10px }
+  .stage { order: 1; aspect-ratio: 1 / 1.12 }
+  .controls { order: 2; margin-top: 0 }
+}
+
+@media (max-width: 600px), (max-height: 500px) {
+  .caption { top: 6px; padding: 5px 10px; font-size: 0.9rem }
+  .plaque { bottom: 6px; padding: 6px 10px }
+  .plaque h2 { display: none }
+}

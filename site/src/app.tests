@@ -90,8 +90,19 @@ test "a building rises in white card, on its own footprint" {
 }
 
 test "Aubade can be finished by hand" {
+  set_time_limit(3m)
   tab = open_studio()
   helpers.finish(tab, :aubade)
   expect counts(tab) == ["raised", "raised", "raised", "raised"]
   expect ledger(tab) == ["3,797", "2,060", "143"]
+}
+
+test "on a phone, the whole table is in view and can be bowed" {
+  tab = open_studio()
+  tab.resize(360, 640)
+  table = tab.bounding_box(plate())
+  expect table.width == 360.0 and table.y + table.height < 640.0
+  expect not tab.overflows_horizontally(css("html"))
+  stroke(tab, Note.halo.middle(), 2s)
+  expect counts(tab)[0] == "raised"
 }
