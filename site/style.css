@@ -54,6 +54,7 @@ canvas {
   outline-offset: -3px;
 }
 
+#plate { z-index: 1 }
 .over-rim { cursor: pointer }
 .over-clamp { cursor: grab }
 .over-clamp:active { cursor: grabbing }
@@ -78,6 +79,7 @@ aside section h2 {
   text-transform: uppercase;
 }
 
+.aim { margin: 0 0 12px; color: var(--faint-ink); font: italic 0.95rem/1.3 var(--serif) }
 .cities { display: flex; justify-content: space-between; border-bottom: 1px solid var(--rule) }
 
 .cities button {

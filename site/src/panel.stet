@@ -61,6 +61,7 @@ pub view Controls() {
 pub view Buildings() {
   <section>
     <h2>"The plan"</h2>
+    <p class="aim">"Herd enough sand on to each footprint, and its building will rise."</p>
     <ul class="buildings">
       for plot in play.progress key plot.site.building { <Plot plot={plot}/> }
     </ul>

@@ -11,6 +11,7 @@ import ./plate/figure { Figure }
 import ./plate/rim { Note }
 import ./plate/vibration { Load }
 import ./play
+import ./pointer
 import ./scene/bow
 import ./scene/camera { Pose }
 import ./scene/clamps
@@ -110,7 +111,7 @@ fn draw_work(painter: Painter) {
 
 fn clamp_places() -> List<Point> {
   var places = play.tools.clamps.map(notch => rim.place_of(notch))
-  places.extend(clamps.resting_places[..play.clamps_on_table])
+  places.extend(pointer.spare_clamps)
   if play.clamp_in_air is some(at) { places.push(at) }
   places
 }

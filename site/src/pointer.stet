@@ -14,19 +14,28 @@ const furthest_reach = 1.4
 const clamp_reach = 0.11
 
 // A clamp stands tall, so a pointer that's on it is over a point a little behind it.
-const behind_clamp = point(0.0, 0.06)
+const behind_clamp = point(0.0, 0.04)
 
-type Target = nothing | bow | clamp(from: Notch?)
+type Target = nothing | bow | clamp(Notch) | spare_clamp(Point)
 
 var target = Target.nothing
 
 // The pointer that's down. Any other finger is ignored until this one lifts.
 var pressed_id: Int? = none
 
+// Which resting place is used while only one clamp is on the table.
+var lone_place = 0
+
+pub live spare_clamps: List<Point> = match play.clamps_on_table {
+  0 => []
+  1 => [clamps.resting_places[@lone_place]]
+  else => clamps.resting_places[..]
+}
+
 pub live cursor: Literal = match @target {
   :nothing => "over-nothing"
   :bow => "over-rim"
-  :clamp(_) => "over-clamp"
+  :clamp(_) | :spare_clamp(_) => "over-clamp"
 }
 
 fn place_of(event: PointerEvent) -> Point? {
@@ -39,8 +48,10 @@ fn target_at(at: Point) -> Target {
     if is_on_clamp(at, rim.place_of(notch)) { return :clamp(notch) }
   }
 
-  spare_clamps = clamps.resting_places[..play.clamps_on_table]
-  if spare_clamps.any(place => is_on_clamp(at, place)) { return :clamp(none) }
+  for place in @spare_clamps {
+    if is_on_clamp(at, place) { return :spare_clamp(place) }
+  }
+
   if nearest_reach < at.length() < furthest_reach { :bow } else { :nothing }
 }
 
@@ -56,7 +67,11 @@ pub fn press(event: PointerEvent) {
   match @target {
     :nothing => return
     :bow => play.lower_bow()
-    :clamp(from) => play.pick_up_clamp(at, from)
+    :clamp(notch) => play.pick_up_clamp(at, notch)
+    :spare_clamp(place) => {
+      @lone_place = if place == clamps.resting_places[0] { 1 } else { 0 }
+      play.pick_up_clamp(at, none)
+    }
   }
 
   @pressed_id = event.id
@@ -70,7 +85,7 @@ pub fn move(event: PointerEvent) {
   match @target {
     :nothing => {}
     :bow => play.move_bow(rim.notch_toward(at))
-    :clamp(_) => play.carry_clamp(at)
+    :clamp(_) | :spare_clamp(_) => play.carry_clamp(at)
   }
 }
 

@@ -7,7 +7,7 @@ import ./desk
 import ./painter { Painter }
 import ./skyline
 
-pub const resting_places = [point(-1.14, -0.94), point(-1.02, -1.08)]
+pub const resting_places = [point(-1.02, -1.08), point(-0.87, -1.23)]
 
 // A G-clamp, with its screw at the origin and its spine to the east.
 const clamp = stack([
