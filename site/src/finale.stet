@@ -1,10 +1,10 @@
 // What happens once a city is finished: the town goes up, evening falls and the camera flies over.
 import ./game/cities { Building, City }
 import ./geometry { eased }
-import ./picture
 import ./play
 import ./scene/camera { Pose }
 import ./scene/flyover { Flyover }
+import ./viewpoint
 
 data Flight { route: Flyover, seconds: F64 = 0.0 }
 
@@ -25,7 +25,7 @@ pub live passing: Building? = if @flight is some(now) {
 live is_flying = @flight is not none
 
 fn take_off() {
-  @flight = Flight { route: Flyover(play.game.city, picture.pose) }
+  @flight = Flight { route: Flyover(play.game.city, viewpoint.pose) }
 }
 
 pub fn pass_time(seconds: F64) {

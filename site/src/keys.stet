@@ -1,9 +1,9 @@
 // What the keyboard does.
 import widgets/shortcuts { Command }
 import ./hints
-import ./picture
 import ./plate/rim { notches_per_note }
 import ./play
+import ./viewpoint
 
 pub type Action = step(notches: Int) | clamp | unclamp | undo | hint | turn_view
 
@@ -52,6 +52,6 @@ fn run(action: Action) {
     :unclamp => play.remove_clamps()
     :undo => play.take_back()
     :hint => hints.ask()
-    :turn_view => picture.turn_view()
+    :turn_view => viewpoint.turn_view()
   }
 }

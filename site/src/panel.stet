@@ -4,8 +4,8 @@ import ./game/cities { City }
 import ./game/game { Progress }
 import ./help { HelpButton }
 import ./hints
-import ./picture
 import ./play
+import ./viewpoint
 import ./voice
 
 pub view Title() {
@@ -51,7 +51,7 @@ pub view Controls() {
     <button disabled={play.game.ticks == 0} on.click={play.start_again()}>
       <Icon name={icons.rotate_ccw}/>"Start again"
     </button>
-    <button aria-pressed={picture.is_overhead} on.click={picture.turn_view()}>
+    <button aria-pressed={viewpoint.is_overhead} on.click={viewpoint.turn_view()}>
       <Icon name={icons.map}/>"From above"
     </button>
     <HelpButton/>

@@ -1,11 +1,11 @@
 // What a mouse or a finger does on the table.
 import ./geometry { Point, point }
 import ./hints
-import ./picture
 import ./plate/rim { Notch }
 import ./play
 import ./scene/camera { Camera }
 import ./scene/clamps
+import ./viewpoint
 
 // The bow follows a pointer that's in this band round the plate's middle.
 const nearest_reach = 0.75
@@ -39,7 +39,7 @@ pub live cursor: Literal = match @target {
 }
 
 fn place_of(event: PointerEvent) -> Point? {
-  Camera(picture.pose, point(event.width, event.height)).point_under(point(event.x, event.y))
+  Camera(viewpoint.pose, point(event.width, event.height)).point_under(point(event.x, event.y))
 }
 
 fn target_at(at: Point) -> Target {

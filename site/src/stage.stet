@@ -1,16 +1,19 @@
 // The canvases, and the loop that draws on them.
 import browser
 import ./finale
-import ./geometry { point }
+import ./geometry { Point, point }
+import ./growing
 import ./picture
 import ./play
 import ./pointer
 import ./scene/camera { Camera }
 import ./scene/painter { Painter }
+import ./viewpoint
 
 pub var has_focus = false
 
 pub view Stage() {
+  <canvas id="models" hidden></canvas>
   <canvas id="ground" aria-hidden="true"></canvas>
   <canvas
     id="plate"
@@ -30,29 +33,44 @@ pub view Stage() {
 }
 
 fn animate(canvas: HTMLCanvasElement) {
-  ground_canvas = document.element("canvas#ground")
-  var drawn: picture.Ground? = none
+  var drawn = Drawn {}
   var last_frame: F64? = none
   loop {
-    painter = painter_on(canvas) else return
-    ground = picture.ground(point(F64(canvas.width), F64(canvas.height)))
-    if drawn != ground { picture.draw_ground(painter_on(ground_canvas) else return) }
-    drawn = ground
-    picture.draw_life(painter)
+    draw(canvas, edit drawn)
 
     // A hidden tab gets no frames, so a long gap counts as a short one.
     now = await Window.next_frame()
-    seconds = min(now - (last_frame else now), 250.0) / 1000.0
+    pass_time(min(now - (last_frame else now), 250.0) / 1000.0)
     last_frame = now
-    play.pass_time(seconds)
-    finale.pass_time(seconds)
-    picture.pass_time(seconds)
   }
 }
 
-// Gives the canvas as many pixels as the screen has there, and sets up its pen.
-fn painter_on(canvas: HTMLCanvasElement) -> Painter? {
+fn pass_time(seconds: F64) {
+  play.pass_time(seconds)
+  finale.pass_time(seconds)
+  growing.pass_time(seconds)
+  viewpoint.pass_time(seconds)
+  picture.pass_time(seconds)
+}
+
+// What the two slow layers show at present.
+data Drawn { ground: picture.Ground? = none, skyline: picture.Skyline? = none }
+
+fn draw(canvas: HTMLCanvasElement, edit drawn: Drawn) {
   size = point(F64(canvas.client_width), F64(canvas.client_height))
+  if size.x < 10.0 or size.y < 10.0 { return }
+  (floor, models) = (document.element("canvas#ground"), document.element("canvas#models"))
+  life = painter_on(canvas, size) else return
+  ground = picture.ground(point(F64(canvas.width), F64(canvas.height)))
+  wanted = Drawn { ground, skyline: picture.skyline_now }
+  if drawn.ground != wanted.ground { picture.draw_ground(painter_on(floor, size) else return) }
+  if drawn != wanted { picture.draw_models(painter_on(models, size) else return) }
+  drawn = wanted
+  picture.draw_life(life, models)
+}
+
+// Gives the canvas as many pixels as the screen has there, and sets up its pen.
+fn painter_on(canvas: HTMLCanvasElement, size: Point) -> Painter? {
   density = min(window.device_pixel_ratio, 2.0)
   (width, height) = ((size.x * density).to_int_clamped(), (size.y * density).to_int_clamped())
   if canvas.width != width or canvas.height != height {
@@ -66,5 +84,5 @@ fn painter_on(canvas: HTMLCanvasElement) -> Painter? {
   pen.line_join = :round
   pen.text_align = :center
   pen.text_baseline = :middle
-  Painter { pen, camera: Camera(picture.pose, size) }
+  Painter { pen, camera: Camera(viewpoint.pose, size) }
 }

@@ -81,7 +81,8 @@ pub fn Footprint.outline(self, margin: F64 = 0.0) -> List<Point> {
     :disc(radius) => circle(point(0.0, 0.0), radius + margin, sides: 40)
     :oblong(half_length, half_depth) | :crescent(half_length, half_depth) => {
       (right, back) = (half_length + margin, half_depth + margin)
-      front = List.filled_by(13, step => point(mix(-right, right, F64(step) / 12.0), -back))
+      steps = (half_length / 0.025).to_int_clamped(1, 12)
+      front = List.filled_by(steps + 1, i => point(mix(-right, right, F64(i) / F64(steps)), -back))
       front + front.map(at => -at)
     }
   }

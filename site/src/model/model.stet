@@ -1,5 +1,6 @@
 // A design, set in its place on the plate.
 import ../game/cities { Site }
+import ../game/footprint { Footprint }
 import ../geometry { Point, Point3, lifted, point }
 import ./card { Part }
 import ./landmarks { Design }
@@ -8,19 +9,19 @@ import ./landmarks { Design }
 pub const shadow_fall = point(0.85, 0.42)
 
 // Each silhouette is the corners of one solid that make the edge of its shadow.
-pub data Model { design: Design, silhouettes: List<List<Point3>> }
+pub data Model { design: Design, silhouettes: List<List<Point3>>, height: F64 }
 
-pub fn Model.new(take design: Design) -> Model {
-  Model { silhouettes: design.pieces.flat_map(piece => silhouettes_of(piece)), design }
+pub fn Model.new(plan: Design, footprint: Footprint) -> Model {
+  design = Design { base: placed(plan.base, footprint), pieces: placed(plan.pieces, footprint) }
+  var height = 0.0
+  for piece in design.pieces { height = max(height, piece.high.z) }
+  Model { silhouettes: design.pieces.flat_map(piece => silhouettes_of(piece)), design, height }
 }
 
-pub fn model_on(site: Site) -> Model {
-  design = landmarks.design_of(site.building)
-  Model(Design { base: placed(design.base, site), pieces: placed(design.pieces, site) })
-}
+pub fn model_on(site: Site) -> Model { Model(landmarks.design_of(site.building), site.footprint) }
 
-fn placed(parts: [Part], site: Site) -> List<Part> {
-  parts.map(part => part.moved(at => lifted(site.footprint.on_plate(at.xy()), at.z)))
+fn placed(parts: [Part], footprint: Footprint) -> List<Part> {
+  parts.map(part => part.moved(at => lifted(footprint.on_plate(at.xy()), at.z)))
 }
 
 pub fn shadow_of(at: Point3, growth: F64 = 1.0) -> Point { at.xy() + shadow_fall * (at.z * growth) }

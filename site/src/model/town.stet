@@ -2,7 +2,8 @@
 // adds when the bowing is over, so they take no sand and have no weight.
 import math { pi, tau }
 import ../game/cities { City }
-import ../geometry { Point, angle_of, polar, rectangle }
+import ../game/footprint { Footprint, Shape }
+import ../geometry { Point }
 import ../plate/hopping { luck }
 import ./card { Part, stack }
 import ./landmarks { Design }
@@ -14,29 +15,22 @@ const avenues = 8
 const avenue_width = 0.07
 const half_frontage = 0.03
 const half_depth = 0.028
+const lot_shape = Shape.oblong(half_frontage, half_depth)
 
-pub data Lot { center: Point }
-
-fn Lot.turn(self) -> F64 { angle_of(@center) - pi / 2.0 }
-
-pub fn Lot.outline(self) -> List<Point> {
-  rectangle(@center, half_frontage, half_depth, turn: @turn())
-}
-
-pub fn lots_of(city: City) -> List<Lot> {
+pub fn lots_of(city: City) -> List<Footprint> {
   terraces.flat_map(radius => terrace(radius)).filter(lot => is_free(lot, city))
 }
 
 // A ring of lots, which the avenues cut into equal rows.
-fn terrace(radius: F64) -> List<Lot> {
+fn terrace(radius: F64) -> List<Footprint> {
   spacing = 2.0 * half_frontage * 1.14
   count = ((tau * radius / F64(avenues) - avenue_width) / spacing).to_int_clamped(0, 20)
-  var lots = List<Lot>()
+  var lots = List<Footprint>()
   for row in 0..avenues {
     middle = tau * (F64(row) + 0.5) / F64(avenues)
     for door in 0..count {
       offset = (F64(door) - F64(count - 1) / 2.0) * spacing
-      lots.push(Lot { center: polar(radius, middle + offset / radius) })
+      lots.push(Footprint(radius, (middle + offset / radius).to_degrees(), lot_shape))
     }
   }
 
@@ -44,17 +38,17 @@ fn terrace(radius: F64) -> List<Lot> {
 }
 
 // Each landmark has an open square round it.
-fn is_free(lot: Lot, city: City) -> Bool {
+fn is_free(lot: Footprint, city: City) -> Bool {
   city.sites().all(site => {
     is_near = site.footprint.outline().any(at => (at - lot.center).length() < 0.1)
     not is_near and not site.footprint.contains(lot.center)
   })
 }
 
-pub fn Lot.model(self, number: Int) -> Model {
+pub fn model_on(lot: Footprint, number: Int) -> Model {
   taste = luck(number, 9)
   part = if taste.x < -0.35 { tree(0.045 + 0.012 * taste.y) } else { house(taste) }
-  Model(Design { base: [], pieces: [part.turned(@turn()).at(@center.x, @center.y)] })
+  Model(Design { base: [], pieces: [part] }, lot)
 }
 
 fn house(taste: Point) -> Part {

@@ -61,6 +61,13 @@ pub fn Camera.pixel_of(self, at: Point3) -> Point {
   point(@size.x / 2.0 + offset.dot(@right) * scale, @size.y / 2.0 - offset.dot(@up) * scale)
 }
 
+// Whether any of a ball might be in the picture.
+pub fn Camera.may_show(self, center: Point3, radius: F64) -> Bool {
+  offset = center - @eye
+  half_view = @size / 2.0 * ((@depth_of(center) + radius) / @focal_length)
+  offset.dot(@right).abs() - radius < half_view.x and offset.dot(@up).abs() - radius < half_view.y
+}
+
 // The point in the plate's plane that a pixel shows, or none above the horizon.
 pub fn Camera.point_under(self, pixel: Point) -> Point? {
   offset = (pixel - @size / 2.0) / @focal_length

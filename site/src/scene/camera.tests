@@ -24,3 +24,14 @@ test "what's behind the camera is cut away" {
   road = camera.pixels_of(level(rectangle(point(0.0, -25.0), 1.0, 25.0), 0.0))
   expect road.size == 4 and road.all(pixel => pixel.y > 300.0)
 }
+
+test "nothing that's in the picture is skipped" (x: i8, y: i8) {
+  camera = Camera(seated, screen)
+  center = lifted(point(F64(x), F64(y)) / 50.0, 0.0)
+  for edge in level(geometry.circle(center.xy(), 0.3), 0.0) {
+    pixel = camera.pixel_of(edge)
+    if 0.0 < pixel.x < screen.x and 0.0 < pixel.y < screen.y { expect camera.may_show(center, 0.3) }
+  }
+
+  expect not camera.may_show(lifted(point(3.0, 0.0), 0.0), 0.3)
+}

@@ -14,10 +14,12 @@ const clamp = stack([
   block(0.07, 0.017, 0.022).at(0.048, 0.0).made_of(:enamel),
   group([
     block(0.013, 0.017, 0.11).at(0.105, 0.0).made_of(:enamel),
-    stack([drum(0.028, 0.01), drum(0.008, 0.062)]).at(0.0, 0.0, z: 0.038).made_of(:gilt),
+    stack([drum(0.028, 0.01, sides: 14), drum(0.008, 0.062, sides: 6)])
+      .at(0.0, 0.0, z: 0.038)
+      .made_of(:gilt),
   ]),
   block(0.07, 0.017, 0.022).at(0.048, 0.0).made_of(:enamel),
-  drum(0.008, 0.03).made_of(:gilt),
+  drum(0.008, 0.03, sides: 6).made_of(:gilt),
   block(0.007, 0.045, 0.012).turned(0.5).made_of(:gilt),
 ])
 

@@ -35,6 +35,7 @@ fn draw_notches(painter: Painter) {
 fn draw_medallion(painter: Painter, note: Note, lines: [Segment]) {
   angle = rim.angle_at(F64(note.middle()))
   center = polar(1.185, angle)
+  if not painter.camera.may_show(lifted(center, height), 0.4) { return }
   painter.fill(level(circle(center, medallion_radius, sides: 32), height), "#34373c")
   painter.pen.begin_path()
   for line in lines {

@@ -31,6 +31,10 @@ table dusk_tones(finish: Finish) -> (Color, Color) {
 }
 
 const toward_lamp = lifted(-shadow_fall, 1.0).normalize_or_zero()
+
+// A browser is much quicker with a color that it has read lately, so there are only a few.
+const shades = 28.0
+
 const sand_color = rgb(233, 190, 110)
 
 // A building is the color of its sand at first, and whitens as it rises.
@@ -40,7 +44,8 @@ pub fn color_of(face: Face, growth: F64, dusk: F64) -> Text {
   facing = face.normal.dot(toward_lamp)
 
   // The room throws some light back, so faces that the lamp can't see still differ.
-  light = min((0.4 + 0.36 * facing + 0.32 * max(facing, 0.0)) * openness, 1.0)
+  exact_light = min((0.4 + 0.36 * facing + 0.32 * max(facing, 0.0)) * openness, 1.0)
+  light = (exact_light * shades).round() / shades
   lateness = if face.finish == :window { min(dusk * 5.0, 1.0) } else { dusk }
   (day, evening) = (day_tones(face.finish), dusk_tones(face.finish))
   lit = day.0.mix(day.1, light).mix(evening.0.mix(evening.1, light * light.sqrt()), lateness)

@@ -1,8 +1,8 @@
 // The plate itself, and the plan that's pencilled on it.
 import browser
 import ../game/cities { City, Site }
+import ../game/footprint { Footprint }
 import ../geometry { circle, level, lifted, point }
-import ../model/town { Lot }
 import ./desk
 import ../model/model { Model, shadow_fall }
 import ./painter { Painter }
@@ -17,7 +17,7 @@ table colors_of(city: City) -> (Str, Str) {
   :carillon  => ("#6b4a4c", "#2a1c22")
 }
 
-pub fn draw(painter: Painter, city: City, lots: [Lot]) {
+pub fn draw(painter: Painter, city: City, lots: [Footprint]) {
   for blur in 0..4 {
     shadow = circle(shadow_fall * 0.04, 1.0 + 0.012 * F64(blur))
     painter.fill(level(shadow, desk.height), "#1a0f0622")
@@ -41,7 +41,7 @@ pub fn draw(painter: Painter, city: City, lots: [Lot]) {
   for site in city.sites() { draw_footprint(painter, site) }
 }
 
-fn draw_streets(painter: Painter, lots: [Lot]) {
+fn draw_streets(painter: Painter, lots: [Footprint]) {
   painter.pen.begin_path()
   for lot in lots { painter.trace(level(lot.outline(), 0.0)) }
   for radius in [0.94, 0.95] { painter.trace(level(circle(point(0.0, 0.0), radius), 0.0)) }

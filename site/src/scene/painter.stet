@@ -8,6 +8,8 @@ pub const serif = "'Iowan Old Style', 'Palatino Linotype', Palatino, Georgia, se
 
 pub data Painter { pen: CanvasRenderingContext2D, camera: Camera }
 
+pub fn Painter.clear(self) { @pen.clear_rect(0, 0, @camera.size.x, @camera.size.y) }
+
 // Adds a polygon to the pen's path.
 pub fn Painter.trace(self, corners: [Point3]) {
   pixels = @camera.pixels_of(corners)
