@@ -22,7 +22,7 @@ pub live passing: Building? = if @flight is some(now) {
   none
 }
 
-live is_flying = @flight is not none
+pub live is_flying = @flight is not none
 
 fn take_off() {
   @flight = Flight { route: Flyover(play.game.city, viewpoint.pose) }

@@ -20,7 +20,7 @@ import ./scene/labels
 import ./scene/lighting
 import ./scene/metal
 import ./scene/painter { Painter }
-import ./scene/people
+import ./scene/people { Person }
 import ./scene/skyline
 import ./viewpoint
 
@@ -55,17 +55,23 @@ pub fn draw_ground(painter: Painter) {
 }
 
 // All that the models depend on, besides the ground. They too are only drawn when they change.
-pub data Skyline { growths: List<F64>, dusk: F64 }
+pub data Skyline { growths: List<F64>, dusk: F64, is_flying: Bool }
 
 pub live skyline_now = Skyline {
   growths: growing.standing.map(rising => rising.growth),
   dusk: finale.dusk,
+  is_flying: finale.is_flying,
 }
 
 pub fn draw_models(painter: Painter) {
   painter.clear()
   skyline.draw_shadows(painter, growing.standing)
-  skyline.draw(painter, growing.standing, finale.dusk)
+  among_models = if finale.is_flying { crowd() } else { List<Person>() }
+  skyline.draw(painter, growing.standing, among_models, finale.dusk)
+}
+
+fn crowd() -> List<Person> {
+  @city.sites().flat_map(site => people.strolling(site.footprint, growth_of(site), @clock))
 }
 
 // Draws everything that moves, with the picture of the models among it.
@@ -96,10 +102,11 @@ fn clamp_places() -> List<Point> {
 }
 
 // Someone who may be behind a model is drawn before the models, and everyone else after them.
+// That's too rough for close-ups, so in flight they're sorted in among the models instead.
 fn draw_city(painter: Painter, models: HTMLCanvasElement) {
-  crowd = @city.sites().flat_map(site => people.strolling(site.footprint, growth_of(site), @clock))
-  var in_front = List<people.Person>()
-  for person in crowd {
+  round_models = if finale.is_flying { List<Person>() } else { crowd() }
+  var in_front = List<Person>()
+  for person in round_models {
     is_behind = growing.standing.any(rising => rising.may_hide(person.at, painter.camera.eye))
     if is_behind { people.draw(painter, person) } else { in_front.push(person) }
   }

@@ -5,8 +5,8 @@ import ../geometry { Point3 }
 import ./card { Part, group, stack }
 import ./shapes { archway, block, column, dome, drum, lathe, roof, seating, sheet, spire }
 
-// The pieces stand side by side on the low slabs of the base.
-pub data Design { base: List<Part>, pieces: List<Part> }
+// The pieces stand side by side on the base, which is too low to hide anything.
+pub data Design { base: Part?, pieces: List<Part> }
 
 pub table design_of(building: Building) -> Design {
   :colonnade   => colonnade()
@@ -23,8 +23,8 @@ pub table design_of(building: Building) -> Design {
 
 const step = 0.007
 
-fn standing_on(take base: List<Part>, pieces: [Part]) -> Design {
-  floor = base[0].high.z
+fn standing_on(take base: Part, pieces: [Part]) -> Design {
+  floor = base.high.z
   Design { base, pieces: pieces.map(piece => piece.at(0.0, 0.0, z: floor)) }
 }
 
@@ -63,24 +63,21 @@ fn colonnade() -> Design {
     spire(0.003, 0.03).made_of(:gilt),
   ])
   pieces = row(pavilion, 3, 0.26) + row(bay, 4, 0.046).flat_map(part => row(part, 2, 0.26))
-  standing_on(row(block(0.0255, 0.055, step), 12, 0.05), pieces)
+  standing_on(group(row(block(0.0255, 0.055, step), 12, 0.05)), pieces)
 }
 
 fn rotunda() -> Design {
   columns = column(0.008, 0.1).at(0.122, 0.0).ring(22)
-  standing_on(
-    [round_steps(0.16)],
-    [
-      stack([
-        group(columns + [drum(0.088, 0.1, sides: 16, bay: 1.0)]),
-        drum(0.135, 0.014, sides: 40),
-        drum(0.092, 0.05, bay: 1.0),
-        drum(0.098, 0.007),
-        dome(0.09, 0.095, sides: 24),
-        lantern(0.015),
-      ]),
-    ],
-  )
+  standing_on(round_steps(0.16), [
+    stack([
+      group(columns + [drum(0.088, 0.1, sides: 16, bay: 1.0)]),
+      drum(0.135, 0.014, sides: 40),
+      drum(0.092, 0.05, bay: 1.0),
+      drum(0.098, 0.007),
+      dome(0.09, 0.095, sides: 24),
+      lantern(0.015),
+    ]),
+  ])
 }
 
 fn observatory() -> Design {
@@ -89,19 +86,16 @@ fn observatory() -> Design {
     Point3 { x: at.x * 0.7 + at.z * 0.7, y: at.y, z: at.z * 0.7 - at.x * 0.7 - 0.008 }
   })
 
-  standing_on(
-    [round_steps(0.125)],
-    [
-      stack([
-        drum(0.102, 0.058, sides: 8, bay: 0.03),
-        drum(0.11, 0.008, sides: 8),
-        drum(0.06, 0.075, sides: 12, bay: 1.0),
-        drum(0.074, 0.007),
-        dome(0.062, 0.062),
-        telescope,
-      ]),
-    ],
-  )
+  standing_on(round_steps(0.125), [
+    stack([
+      drum(0.102, 0.058, sides: 8, bay: 0.03),
+      drum(0.11, 0.008, sides: 8),
+      drum(0.06, 0.075, sides: 12, bay: 1.0),
+      drum(0.074, 0.007),
+      dome(0.062, 0.062),
+      telescope,
+    ]),
+  ])
 }
 
 fn boat() -> Part {
@@ -131,7 +125,7 @@ fn harbour() -> Design {
     boat().turned(0.8).at(0.045, 0.048),
   ]
   pieces = row(warehouse.at(0.0, -0.056), 5, 0.068) + boats + [lighthouse.at(0.143, 0.048)]
-  standing_on([stack([block(0.18, 0.085, step), basin])], pieces)
+  standing_on(stack([block(0.18, 0.085, step), basin]), pieces)
 }
 
 fn temple() -> Design {
@@ -139,7 +133,7 @@ fn temple() -> Design {
   ends = row(pillar.at(0.0, 0.117), 4, 0.029).flat_map(part => [part, part.turned(pi)])
   sides = row(pillar.at(0.0, 0.0725), 9, 0.02925).flat_map(part => part.ring(2))
   hall = group(ends + sides + [block(0.04, 0.06, 0.105, bay: 0.08)])
-  standing_on([square_steps(0.1, 0.145)], [stack([hall, pediment(0.082, 0.127)])])
+  standing_on(square_steps(0.1, 0.145), [stack([hall, pediment(0.082, 0.127)])])
 }
 
 fn theatre() -> Design {
@@ -149,45 +143,39 @@ fn theatre() -> Design {
   // The seats are higher on the side that's away from the city, so the audience has a view of it.
   (high, low) = (seating(0.06, 0.136, 0.105, 20).ring(20), seating(0.06, 0.136, 0.07, 20).ring(20))
   pieces.extend(high[..10] + low[10..])
-  standing_on([round_steps(0.15)], pieces)
+  standing_on(round_steps(0.15), pieces)
 }
 
 fn campanile() -> Design {
   storey = block(0.034, 0.034, 0.06, bay: 0.022)
-  standing_on(
-    [square_steps(0.085, 0.085)],
-    [
-      stack([
-        block(0.05, 0.05, 0.05, bay: 0.033),
-        block(0.054, 0.054, 0.006),
-        storey,
-        storey,
-        storey,
-        block(0.041, 0.041, 0.007),
-        group(
-          column(0.006, 0.045).at(0.04, 0.0).ring(4)
-            + [dome(0.015, 0.03, sides: 8).made_of(:gilt).at(0.0, 0.0, z: 0.008)]
-        ),
-        block(0.04, 0.04, 0.01),
-        roof(0.034, 0.034, 0.085, 0.0),
-      ]),
-    ],
-  )
+  standing_on(square_steps(0.085, 0.085), [
+    stack([
+      block(0.05, 0.05, 0.05, bay: 0.033),
+      block(0.054, 0.054, 0.006),
+      storey,
+      storey,
+      storey,
+      block(0.041, 0.041, 0.007),
+      group(
+        column(0.006, 0.045).at(0.04, 0.0).ring(4)
+          + [dome(0.015, 0.03, sides: 8).made_of(:gilt).at(0.0, 0.0, z: 0.008)]
+      ),
+      block(0.04, 0.04, 0.01),
+      roof(0.034, 0.034, 0.085, 0.0),
+    ]),
+  ])
 }
 
 fn gate() -> Design {
   side = stack([archway(0.029, 0.036, 0.07, 0.014), block(0.029, 0.036, 0.055, bay: 0.03)])
-  standing_on(
-    [block(0.125, 0.065, step)],
-    [
-      stack([
-        group(row(side, 2, 0.15) + [archway(0.046, 0.036, 0.125, 0.03)]),
-        block(0.112, 0.044, 0.009),
-        block(0.1, 0.033, 0.028, bay: 0.018),
-        group(row(spire(0.006, 0.035).made_of(:gilt), 4, 0.058)),
-      ]),
-    ],
-  )
+  standing_on(block(0.125, 0.065, step), [
+    stack([
+      group(row(side, 2, 0.15) + [archway(0.046, 0.036, 0.125, 0.03)]),
+      block(0.112, 0.044, 0.009),
+      block(0.1, 0.033, 0.028, bay: 0.018),
+      group(row(spire(0.006, 0.035).made_of(:gilt), 4, 0.058)),
+    ]),
+  ])
 }
 
 fn parliament() -> Design {
@@ -206,7 +194,7 @@ fn parliament() -> Design {
   ])
 
   pieces = row(wing.at(0.0, 0.02), 2, 0.276) + [hall.at(0.0, 0.02), porch.at(0.0, -0.072)]
-  standing_on([square_steps(0.23, 0.115)], pieces)
+  standing_on(square_steps(0.23, 0.115), pieces)
 }
 
 fn aqueduct() -> Design {
@@ -218,5 +206,5 @@ fn aqueduct() -> Design {
     block(0.035, 0.012, 0.001).made_of(:water),
   ])
 
-  standing_on(row(block(0.035, 0.04, step), 8, 0.07), row(span, 8, 0.0695))
+  standing_on(group(row(block(0.035, 0.04, step), 8, 0.07)), row(span, 8, 0.0695))
 }

@@ -12,7 +12,11 @@ pub const shadow_fall = point(0.85, 0.42)
 pub data Model { design: Design, silhouettes: List<List<Point3>>, height: F64 }
 
 pub fn Model.new(plan: Design, footprint: Footprint) -> Model {
-  design = Design { base: placed(plan.base, footprint), pieces: placed(plan.pieces, footprint) }
+  design = Design {
+    base: plan.base.map(part => placed(part, footprint)),
+    pieces: plan.pieces.map(part => placed(part, footprint)),
+  }
+
   var height = 0.0
   for piece in design.pieces { height = max(height, piece.high.z) }
   Model { silhouettes: design.pieces.flat_map(piece => silhouettes_of(piece)), design, height }
@@ -20,8 +24,8 @@ pub fn Model.new(plan: Design, footprint: Footprint) -> Model {
 
 pub fn model_on(site: Site) -> Model { Model(landmarks.design_of(site.building), site.footprint) }
 
-fn placed(parts: [Part], footprint: Footprint) -> List<Part> {
-  parts.map(part => part.moved(at => lifted(footprint.on_plate(at.xy()), at.z)))
+fn placed(part: Part, footprint: Footprint) -> Part {
+  part.moved(at => lifted(footprint.on_plate(at.xy()), at.z))
 }
 
 pub fn shadow_of(at: Point3, growth: F64 = 1.0) -> Point { at.xy() + shadow_fall * (at.z * growth) }

@@ -8,7 +8,8 @@ test "a cube's shadow has six corners" {
 test "every building stands within its footprint" {
   for site in each(City.all).sites() {
     design = model_on(site).design
-    faces = (design.base + design.pieces).flat_map(part => part.faces())
+    base = design.base else panic("it has no base")
+    faces = base.faces() + design.pieces.flat_map(part => part.faces())
     for corner in faces.flat_map(face => face.corners) {
       is_on_edge = (site.footprint.pushed_out(corner.xy(), 0.0) - corner.xy()).length() < 0.001
       expect site.footprint.contains(corner.xy()) or is_on_edge

@@ -48,7 +48,7 @@ fn is_free(lot: Footprint, city: City) -> Bool {
 pub fn model_on(lot: Footprint, number: Int) -> Model {
   taste = luck(number, 9)
   part = if taste.x < -0.35 { tree(0.045 + 0.012 * taste.y) } else { house(taste) }
-  Model(Design { base: [], pieces: [part] }, lot)
+  Model(Design { base: none, pieces: [part] }, lot)
 }
 
 fn house(taste: Point) -> Part {

@@ -7,7 +7,7 @@ import ./desk
 import ../model/model { shadow_fall }
 import ./painter { Painter }
 
-const length = 0.56
+const length = 0.5
 
 // `draw_length` is how far the bow has been pulled across the rim, from -1 to 1.
 pub fn draw(painter: Painter, notch: Notch, draw_length: F64) {
@@ -16,7 +16,7 @@ pub fn draw(painter: Painter, notch: Notch, draw_length: F64) {
 
   // It leans away from the player, who would otherwise see it end on.
   upward = lifted(point(0.5 * outward.x + 0.22, 0.42), 0.8).normalize_or_zero()
-  frog = contact - upward * (0.22 + 0.12 * draw_length)
+  frog = contact - upward * (0.13 + 0.07 * draw_length)
   tip = frog + upward * length
   side = upward.cross(lifted(point(0.0, -0.7), 0.7)) * 0.04
 

@@ -6,6 +6,7 @@ import ../model/card { Part }
 import ../model/model { Model, shadow_of }
 import ./lighting
 import ./painter { Painter }
+import ./people { Person }
 
 // `growth` runs from 0, when the model is flat, to 1.
 pub data Rising { model: Frozen<Model>, footprint: Footprint, growth: F64 }
@@ -36,19 +37,27 @@ pub fn draw_shadows(painter: Painter, models: [Rising]) {
   }
 }
 
-pub fn draw(painter: Painter, models: [Rising], dusk: F64) {
-  var pieces = List<(Int, Int)>(), distances = List<F64>()
+type Thing = piece(model: Int, index: Int) | person(Person)
+
+pub fn draw(painter: Painter, models: [Rising], crowd: [Person], dusk: F64) {
+  eye = painter.camera.eye.xy()
+  var things = crowd.map(person => Thing.person(person))
+  var distances = crowd.map(person => (person.at - eye).length_squared())
   for number, rising in models {
-    for slab in rising.model.design.base { draw_part(painter, slab, rising.growth, dusk) }
+    if rising.model.design.base is some(base) { draw_part(painter, base, rising.growth, dusk) }
     for index, piece in rising.model.design.pieces {
-      pieces.push((number, index))
-      distances.push((piece.center() - painter.camera.eye.xy()).length_squared())
+      things.push(:piece(number, index))
+      distances.push((piece.center() - eye).length_squared())
     }
   }
 
   for i in card.furthest_first(distances) {
-    (number, index) = pieces[i]
-    draw_part(painter, models[number].model.design.pieces[index], models[number].growth, dusk)
+    match things[i] {
+      :piece(number, index) => {
+        draw_part(painter, models[number].model.design.pieces[index], models[number].growth, dusk)
+      }
+      :person(person) => people.draw(painter, person)
+    }
   }
 }
 
