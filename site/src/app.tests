@@ -106,3 +106,10 @@ test "on a phone, the whole table is in view and can be bowed" {
   stroke(tab, Note.halo.middle(), 2s)
   expect counts(tab)[0] == "raised"
 }
+
+test "nothing that someone clicks or types breaks the page" {
+  set_time_limit(5m)
+  tab = open_studio()
+  tab.resize(700, 500)
+  tab.run_random_steps(30)
+}

@@ -50,3 +50,15 @@ test "a clamp goes back to its place if the touch is interrupted" {
   tab.cancel_touch()
   expect has_clamps(tab, "1 clamp")
 }
+
+test "the bow slides along the rim in one stroke, even if the pointer strays inward" {
+  tab = open_studio()
+  helpers.start_stroke(tab, 14)
+  wait(500ms)
+  point_to(tab, rim.place_of(40) * 0.4)
+  wait(500ms)
+
+  var game = Game(:aubade)
+  for notch in [14, 40] { game.shake(game.figure(notch, []), 30) }
+  expect counts(tab)[1] == "{game.progress()[1].lying} of 550"
+}

@@ -1,3 +1,4 @@
+import ../helpers
 import ./cities { City }
 
 // Follows one piece of advice, until a building rises and so puts the rest of it out of date.
@@ -38,5 +39,15 @@ test "the architect can finish a city that someone else has muddled" {
   }
 
   finish(edit game, clamps)
+  expect game.is_finished()
+}
+
+test "each city has a written solution, which doesn't depend on the architect" {
+  var game = Game(each(City.all))
+  for notch in helpers.solution_of(game.city) {
+    game.shake(game.figure(notch, []), 60)
+    game.settle()
+  }
+
   expect game.is_finished()
 }

@@ -1,3 +1,4 @@
+import ../geometry { point }
 import ../plate/rim { Note }
 
 test "nothing rises from sand that has only been poured" {
@@ -42,4 +43,22 @@ test "it doesn't matter which clamp was set first" {
   game = Game(:aubade)
   expect game.figure(50, [10, 80]) == game.figure(50, [80, 10])
   expect game.figure(50, [10, 80]) != game.figure(50, [10])
+}
+
+test "raising the observatory first bends a line of the Star into the harbour" {
+  bare = Game(:aubade)
+  (observatory, harbour) = (bare.city.sites()[2].footprint, bare.city.sites()[3].footprint)
+  var game = Game { ..bare, grains: List.filled(6000, Grain { at: observatory.center }) }
+  expect game.settle() == [Building.observatory]
+  expect not bare.figure(19, []).still_lines().any(line => harbour.contains(line.to))
+  expect game.figure(19, []).still_lines().any(line => harbour.contains(line.to))
+}
+
+test "the last grain makes the difference, both to the building and to what's shown" {
+  bare = Game(:aubade)
+  count = each(549, 550)
+  places = List.filled_by(6000, i => if i < count { point(0.0, 0.0) } else { point(0.0, -0.4) })
+  var game = Game { ..bare, grains: places.map(at => Grain { at }) }
+  expect game.progress()[1].has_enough() == (count == 550)
+  expect game.settle().has(:rotunda) == (count == 550)
 }
