@@ -6,7 +6,7 @@ pub const clamp_count = 2
 pub type Tools { pub readonly bow: Notch, pub readonly clamps: List<Notch> }
   claim @clamps.size <= clamp_count
   // A bow on a clamp would move nothing, so it's never left on one.
-  claim rim.is_clear(@bow, @clamps)
+  claim rim.is_clear(@bow, @clamps) and not @clamps.has(@bow)
 
 pub fn Tools.new() -> Tools { Tools { bow: Note.halo.middle(), clamps: [] } }
 
