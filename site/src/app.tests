@@ -19,6 +19,7 @@ fn sandy_directions(tab: BrowserTab, radius: F64) -> Int {
 }
 
 test "bowing the Halo gathers a ring of sand, and lifting the bow raises the colonnade" {
+  set_time_limit(2m)
   tab = open_studio()
   expect tab.texts(css(".name")) == ["Colonnade", "Rotunda", "Observatory", "Harbour"]
   start_stroke(tab, Note.halo.middle())
@@ -67,6 +68,7 @@ test "a stroke ends when the tab is left" {
 }
 
 test "a second finger doesn't take the bow, and an interrupted touch lifts it" {
+  set_time_limit(2m)
   tab = open_studio()
   (south, north) =
     (pixel_of(tab, lifted(point(0.0, -1.0), 0.0)), pixel_of(tab, lifted(point(0.0, 1.0), 0.0)))

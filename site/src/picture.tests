@@ -52,7 +52,7 @@ test "a building that's undone leaves the picture" {
   poured = color_at(tab, dome)
   stroke(tab, 6, 2s)
   wait(2s)
-  expect color_at(tab, dome) != poured
+  expect color_at(tab, dome).b > 210 and poured.b < 210
   tab.click("Undo")
   wait(250ms)
   expect color_at(tab, dome) == poured
