@@ -1,5 +1,5 @@
 import json
-import test_tabs { css, open_blank_tab, wait }
+import test_tabs { BrowserTab, css, open_blank_tab, wait }
 import ./helpers { caption, counts, ledger, open_studio, start_stroke, stroke }
 
 with test_tabs
@@ -58,6 +58,80 @@ test "starting again can be undone, but Undo doesn't reach into another city" {
   expect ledger(tab) == ["5,350", "650", "0"]
   tab.click("Cantilena")
   expect tab.is_disabled("Undo")
+}
+
+test "a city that's started again is still fresh after a reload, which forgets Undo" {
+  tab = open_studio()
+  stroke(tab, 6, 2s)
+  tab.click("Start again")
+  expect tab.is_enabled("Undo")
+  tab.reload()
+  expect ledger(tab) == ["6,000", "0", "0"] and tab.is_disabled("Undo")
+}
+
+fn strokes_saved(tab: BrowserTab) -> Int {
+  text = tab.stored(:local, "saves") else panic("nothing is saved")
+  json.decode<Saves>(text).games[0].strokes
+}
+
+test "Undo goes back 60 steps and no further, and Start again is one of them" {
+  set_time_limit(5m)
+  tab = open_studio()
+  tab.resize(360, 640)
+  for _ in 0..61 {
+    tab.key_down("space")
+    wait(250ms)
+    tab.key_up("space")
+  }
+
+  expect strokes_saved(tab) == 61
+  tab.click("Start again")
+  for _ in 0..60 { tab.press("ctrl+z") }
+  expect strokes_saved(tab) == 2 and tab.is_disabled("Undo")
+}
+
+test "when two tabs bow the same city at once, the stroke that ends later is the one kept" {
+  set_time_limit(2m)
+  (halo, rose) = (open_studio(), open_studio())
+  start_stroke(halo, 6)
+  start_stroke(rose, 90)
+  wait(2s)
+  (earlier, later) = each((halo, rose), (rose, halo))
+  earlier.pointer_up()
+  later.pointer_up()
+
+  // Each tab goes on with its own sand.
+  wait(250ms)
+  expect ledger(halo) == ["5,350", "650", "0"] and ledger(rose) == ["5,998", "0", "2"]
+  kept = ledger(later)
+  for tab in [earlier, later] {
+    tab.reload()
+    expect ledger(tab) == kept
+  }
+}
+
+test "two tabs that play different cities keep both" {
+  set_time_limit(2m)
+  (first, second) = (open_studio(), open_studio())
+  second.click("Carillon")
+  stroke(second, 18, 1s)
+  carillon = ledger(second)
+  expect carillon != ["7,000", "0", "0"]
+  stroke(first, 6, 2s)
+  first.click("Carillon")
+  second.click("Aubade")
+  expect ledger(first) == carillon and ledger(second) == ["5,350", "650", "0"]
+}
+
+test "a tab that slept through another city's save doesn't erase it" {
+  var carillon = Game(:carillon)
+  carillon.shake(carillon.figure(18, []), 60)
+  tab = open_studio()
+  tab.store(:local, "saves", json.encode(Saves { games: [SavedGame(carillon)] }), is_heard: false)
+  stroke(tab, 6, 250ms)
+  tab.reload()
+  tab.click("Carillon")
+  expect carillon.tally().spilled > 0 and ledger(tab)[2] == "{carillon.tally().spilled}"
 }
 
 test "the page says so as soon as there's too little sand left" {
