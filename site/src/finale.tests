@@ -1,8 +1,7 @@
-import json
 import test_tabs { BrowserTab, css, wait }
 import ./game/game { Game }
-import ./game/saves { SavedGame, Saves }
-import ./helpers { caption, counts, ledger, open_studio, solution_of, stroke }
+import ./game/saves { SavedGame }
+import ./helpers { caption, counts, ledger, load_save, open_studio, solution_of, stroke }
 
 with test_tabs
 
@@ -15,8 +14,7 @@ fn finish_quickly(tab: BrowserTab, city: City) {
     game.settle()
   }
 
-  tab.store(:local, "saves", json.encode(Saves { city, games: [SavedGame(game)] }))
-  tab.reload()
+  load_save(tab, SavedGame(game))
   stroke(tab, last, 1s)
   wait(250ms)
 }

@@ -1,6 +1,8 @@
 // Steps and questions that the page's tests share.
+import json
 import test_tabs { BrowserTab, TestColor, css, open_tab, wait }
 import ./game/cities { City }
+import ./game/saves { SavedGame, Saves }
 import ./geometry { Point, Point3, lifted, point }
 import ./plate/rim { Notch }
 import ./scene/camera { Camera }
@@ -13,6 +15,11 @@ pub fn open_studio() -> BrowserTab {
   tab.set_frame_rate(4)
   wait(500ms)
   tab
+}
+
+pub fn load_save(tab: BrowserTab, saved: SavedGame) {
+  tab.store(:local, "saves", json.encode(Saves { city: saved.city, games: [saved] }))
+  tab.reload()
 }
 
 pub fn pixel_of(tab: BrowserTab, at: Point3) -> Point {

@@ -1,9 +1,13 @@
 import test_tabs { BrowserTab, TestColor, css, wait }
+import ./game/game { Game }
+import ./game/saves { SavedGame }
 import ./geometry { lifted, point }
-import ./helpers { color_at, open_studio, pixel_of, point_to, stroke }
+import ./helpers { color_at, load_save, open_studio, pixel_of, point_to, stroke }
 import ./plate/vibration { Weight }
 
 with test_tabs
+
+const colonnade = Load { weights: [Weight { at: point(0.0, 0.68), mass: 0.01625 }] }
 
 fn is_blue(color: TestColor) -> Bool { color.a > 40 and color.b > color.r + 40 }
 
@@ -19,7 +23,6 @@ test "the blue lines are those of the plate under its present load" {
   stroke(tab, 6, 2s)
   point_to(tab, rim.place_of(42))
   wait(500ms)
-  colonnade = Load { weights: [Weight { at: point(0.0, 0.68), mass: 0.01625 }] }
   (loaded, bare) = (samples_of(Figure(42, colonnade)), samples_of(Figure(42, Load {})))
   expect loaded.count(at => is_blue(color_at(tab, lifted(at, 0.0)))) >= 9
   expect bare.count(at => is_blue(color_at(tab, lifted(at, 0.0)))) <= 2
@@ -43,6 +46,56 @@ test "the dial's figures follow the clamps" {
   tab.press("x")
   wait(250ms)
   expect dial_shows_ring(tab)
+}
+
+// Some points on one figure's lines that are well clear of the other's.
+fn places_only_on(figure: Figure, other: Figure) -> List<Point> {
+  avoided = other.still_lines()
+  places = figure.still_lines().map(line => line.to).filter(at => {
+    at.length() < 0.9 and avoided.all(line => (line.to - at).length() > 0.1)
+  })
+
+  List.filled_by(10, i => places[i * places.size / 10])
+}
+
+fn is_on_medallion(tab: BrowserTab, note: Note, at: Point) -> Bool {
+  pixel = pixel_of(tab, lifted(rim.place_of(note.middle()) * 1.185 + at * 0.108, desk.height))
+  tab.color_at(css("#ground"), pixel.x, pixel.y).r > 90
+}
+
+test "the dial's figures follow the buildings' weights" {
+  set_time_limit(2m)
+  note = Note.compass
+  (loaded, bare) = (Figure(note.middle(), colonnade), Figure(note.middle(), Load {}))
+  (bent, straight) = (places_only_on(loaded, bare), places_only_on(bare, loaded))
+  tab = open_studio()
+  stroke(tab, 6, 2s)
+  wait(250ms)
+  expect bent.count(at => is_on_medallion(tab, note, at)) == 10
+  expect straight.count(at => is_on_medallion(tab, note, at)) == 0
+  tab.click("Undo")
+  wait(250ms)
+  expect bent.count(at => is_on_medallion(tab, note, at)) == 0
+  expect straight.count(at => is_on_medallion(tab, note, at)) == 10
+}
+
+fn is_sandy(color: TestColor) -> Bool { color.a > 200 and color.r > color.b + 40 }
+
+test "spilled sand is drawn on the table beside where it fell, and loose sand where it lies" {
+  saved = SavedGame {
+    ..SavedGame(Game(:aubade)),
+    loose: List.filled(3000, (i16(-3000), i16(3000))),
+    spilled: List.filled(3000, (i16(10010), i16(0))),
+  }
+
+  (heap, brink) = (lifted(point(-0.3, 0.3), 0.0), lifted(point(1.001, 0.0), 0.0))
+  (east, west) = (lifted(point(1.12, 0.0), desk.height), lifted(point(-1.12, 0.0), desk.height))
+  tab = open_studio()
+  expect not is_sandy(color_at(tab, east))
+  load_save(tab, saved)
+  wait(250ms)
+  expect is_sandy(color_at(tab, east)) and is_sandy(color_at(tab, heap))
+  expect not is_sandy(color_at(tab, west)) and not is_sandy(color_at(tab, brink))
 }
 
 test "a building that's undone leaves the picture" {

@@ -1,6 +1,6 @@
 import json
 import test_tabs { BrowserTab, css, open_blank_tab, wait }
-import ./helpers { caption, counts, ledger, open_studio, start_stroke, stroke }
+import ./helpers { caption, counts, ledger, load_save, open_studio, start_stroke, stroke }
 
 with test_tabs
 
@@ -143,8 +143,7 @@ test "the page says so as soon as there's too little sand left" {
   }
 
   tab = open_studio()
-  tab.store(:local, "saves", json.encode(Saves { games: [brink] }))
-  tab.reload()
+  load_save(tab, brink)
   expect tab.texts(css(".spare")) == ["0 to spare"] and not caption(tab).starts_with("Too much")
   stroke(tab, 18, 500ms)
   loose = ledger(tab)[0].replace(",", "").to_int() else panic("it isn't a number")

@@ -28,6 +28,22 @@ test "a clamp that's dragged to the rim is drawn there, and changes the figure" 
   expect counts(tab)[0] == "{game.progress()[0].lying} of 650"
 }
 
+test "the sand feels both clamps and the building that stands" {
+  set_time_limit(2m)
+  tab = open_studio()
+  stroke(tab, 6, 2s)
+  drag(tab, clamps.resting_places[0], rim.place_of(100))
+  drag(tab, clamps.resting_places[1], rim.place_of(25))
+  stroke(tab, 42, 1s)
+
+  var game = Game(:aubade)
+  game.shake(game.figure(6, []), 120)
+  expect game.settle() == [:colonnade]
+  game.shake(game.figure(42, [25, 100]), 60)
+  expected = game.progress().map(plot => "{plot.lying} of {plot.site.building.grains}")
+  expect counts(tab)[1..] == expected[1..]
+}
+
 test "a clamp can be moved along the rim, and dragged off it" {
   tab = open_studio()
   drag(tab, clamps.resting_places[1], rim.place_of(25))
