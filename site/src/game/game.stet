@@ -24,10 +24,13 @@ pub type Game {
   claim every building: Building {
     sand.built_into(@grains, building) == if @raised.has(building) { building.grains } else { 0 }
   }
+  // Only what's on the plan is ever raised, and nothing is raised twice.
+  claim every building in @raised { @city.has(building) }
+  claim every building: Building { @raised.count(other => other == building) <= 1 }
 
 pub fn Game.new(city: City) -> Game { Game { city, grains: sand.poured(city.sand) } }
 
-// Returns none unless every grain is accounted for.
+// Returns none unless every grain and every building is accounted for.
 pub fn Game.restored(
   city: City,
   take grains: List<Grain>,
@@ -40,7 +43,13 @@ pub fn Game.restored(
     built == if raised.has(building) { building.grains } else { 0 }
   })
 
-  if is_accounted_for { Game { city, grains, raised, ticks, strokes } } else { none }
+  is_as_planned = raised.all(building => city.has(building))
+    and Building.all.all(building => raised.count(other => other == building) <= 1)
+  if is_accounted_for and is_as_planned {
+    Game { city, grains, raised, ticks, strokes }
+  } else {
+    none
+  }
 }
 
 pub fn Game.tally(self) -> Tally {
@@ -136,6 +145,7 @@ pub fn Game.settle(edit self) -> ignorable List<Building> {
 }
 
 fn Game.raise(edit self, site: Site) -> Bool {
+  proved require @city.has(site.building)
   spec has_enough =
     (old @grains).count(grain => grain.lies_on(site.footprint)) >= site.building.grains
   claim result == (has_enough and not (old @raised).has(site.building))

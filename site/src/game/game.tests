@@ -62,3 +62,11 @@ test "the last grain makes the difference, both to the building and to what's sh
   expect game.progress()[1].has_enough() == (count == 550)
   expect game.settle().has(:rotunda) == (count == 550)
 }
+
+test "a building is restored only in a city whose plan has it" {
+  gate = City.cantilena.sites()[3]
+  var grains = List.filled(6000, Grain { at: gate.footprint.center })
+  sand.build_in(edit grains, gate)
+  expect Game.restored(:cantilena, grains, [:gate], 0, 0) is not none
+  expect Game.restored(:aubade, grains, [:gate], 0, 0) is none
+}

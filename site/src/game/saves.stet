@@ -69,5 +69,7 @@ pub fn Saves.game_of(self, city: City) -> Game {
 }
 
 pub fn Saves.is_finished(self, city: City) -> Bool {
-  @games.any(game => game.city == city and city.sites().all(site => game.raised.has(site.building)))
+  // Restoring a game is slow, so that's only done for a save that says it's finished.
+  saved = @games.first_where(game => game.city == city) else return false
+  city.sites().all(site => saved.raised.has(site.building)) and @game_of(city).is_finished()
 }

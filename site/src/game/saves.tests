@@ -35,3 +35,17 @@ test "a save whose sand doesn't add up is refused" {
 
   expect Saves { games: [saved] }.game_of(:aubade) == Game(:aubade)
 }
+
+test "a save that lists a building twice is refused" {
+  var saved = SavedGame(played())
+  saved.raised.push(saved.raised[0])
+  expect Saves { games: [saved] }.game_of(:aubade) == Game(:aubade)
+}
+
+test "a city is ticked as finished only if it would come back finished" {
+  var saved = SavedGame(Game(:aubade))
+  saved.raised = [:harbour, :rotunda, :colonnade, :observatory]
+  expect not Saves { games: [saved] }.is_finished(:aubade)
+  saved.loose.truncate(6000 - 2060)
+  expect City.all.filter(city => Saves { games: [saved] }.is_finished(city)) == [City.aubade]
+}
