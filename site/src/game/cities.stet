@@ -68,6 +68,8 @@ pub fn City.sites(self) -> [Site] {
   }
 }
 
-pub fn City.has(self, building: Building) -> Bool { @sites().any(site => site.building == building) }
+pub fn City.has(self, building: Building) -> Bool {
+  @sites().any(site => site.building == building)
+}
 
 pub fn City.next(self) -> City? { City.all.get(Int(self) + 1) }

@@ -24,11 +24,21 @@ pub type Game {
   claim every building: Building {
     sand.built_into(@grains, building) == if @raised.has(building) { building.grains } else { 0 }
   }
+  // Loose sand is on the plate, spilled sand is off it, and built sand is under its own building.
+  claim every grain in @grains { grain.is_in_place(@city) }
   // Only what's on the plan is ever raised, and nothing is raised twice.
   claim every building in @raised { @city.has(building) }
   claim every building: Building { @raised.count(other => other == building) <= 1 }
 
-pub fn Game.new(city: City) -> Game { Game { city, grains: sand.poured(city.sand) } }
+pub fn Game.new(city: City) -> Game {
+  claim result.city == city and result.raised.is_empty()
+  claim every grain in result.grains { grain.fate == :loose }
+
+  // The prover can't follow the spiral's sines, so this is checked as it runs.
+  grains = sand.poured(city.sand)
+  if grains.any(grain => not sand.is_on_plate(grain.at)) { panic("sand was poured over the rim") }
+  Game { city, grains }
+}
 
 // Returns none unless every grain and every building is accounted for.
 pub fn Game.restored(
@@ -45,7 +55,8 @@ pub fn Game.restored(
 
   is_as_planned = raised.all(building => city.has(building))
     and Building.all.all(building => raised.count(other => other == building) <= 1)
-  if is_accounted_for and is_as_planned {
+  is_in_place = grains.all(grain => grain.is_in_place(city))
+  if is_accounted_for and is_as_planned and is_in_place {
     Game { city, grains, raised, ticks, strokes }
   } else {
     none
@@ -145,7 +156,7 @@ pub fn Game.settle(edit self) -> ignorable List<Building> {
 }
 
 fn Game.raise(edit self, site: Site) -> Bool {
-  proved require @city.has(site.building)
+  proved require any planned in @city.sites() { identical(planned, site) }
   spec has_enough =
     (old @grains).count(grain => grain.lies_on(site.footprint)) >= site.building.grains
   claim result == (has_enough and not (old @raised).has(site.building))

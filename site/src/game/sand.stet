@@ -2,13 +2,25 @@
 import ../geometry { Point, polar }
 import ../plate/figure { Figure }
 import ../plate/hopping
-import ./cities { Building, Site }
+import ./cities { Building, City, Site }
 import ./footprint { Footprint }
 
 pub type Fate = loose | built(Building) | spilled
 
 // A grain that's no longer loose keeps the place where it was built in, or went over the rim.
 pub data Grain { at: Point, fate: Fate = :loose }
+
+pub fn is_on_plate(at: Point) -> Bool { at.length_squared() <= 1.0 }
+
+pub fn Grain.is_in_place(self, city: City) -> Bool {
+  match @fate {
+    :loose => is_on_plate(@at)
+    :spilled => not is_on_plate(@at)
+    :built(building) => {
+      city.sites().any(site => site.building == building and site.footprint.contains(@at))
+    }
+  }
+}
 
 pub data Tally { loose: Size, built: Size, spilled: Size }
 
@@ -73,7 +85,7 @@ pub fn shake(edit grains: List<Grain>, figure: Figure, walls: [Footprint], tick:
   for number in 0..grains.size {
     if grains[number].fate is not :loose { continue }
     at = outside(walls, hopping.landing(grains[number].at, figure, number, tick), number)
-    grains[number] = Grain { at, fate: if at.length_squared() <= 1.0 { :loose } else { :spilled } }
+    grains[number] = Grain { at, fate: if is_on_plate(at) { :loose } else { :spilled } }
   }
 }
 
@@ -95,6 +107,7 @@ pub fn build_in(edit grains: List<Grain>, site: Site) {
       or ((old grains)[i].lies_on(site.footprint) and grains[i].fate == :built(site.building))
   }
 
+  claim every i in 0..grains.size { identical(grains[i].at, (old grains)[i].at) }
   claim every building: Building {
     built_into(grains, building) - built_into(old grains, building)
       == if building == site.building { building.grains } else { 0 }

@@ -1,6 +1,6 @@
 // What's kept in the browser between visits.
 import json { Json }
-import ../geometry { point }
+import ../geometry { Point, point }
 import ./cities { Building, City }
 import ./game { Game }
 import ./sand { Fate, Grain }
@@ -37,15 +37,66 @@ pub fn SavedGame.new(game: Game) -> SavedGame {
 
 fn places_of(game: Game, fate: Fate) -> List<Place> {
   grains = game.grains.filter(grain => grain.fate == fate)
-  grains.map(grain => (in_steps(grain.at.x), in_steps(grain.at.y)))
+  grains.map(grain => place_of(grain.at))
 }
 
+fn place_of(at: Point) -> Place { (in_steps(at.x), in_steps(at.y)) }
+
 fn in_steps(length: F64) -> i16 {
+  claim if length.abs() <= 1.1 {
+    (F64(result) / steps_per_radius - length).abs() <= 0.000101
+  } else {
+    (F64(result) / steps_per_radius).abs() >= 1.05
+  }
+
   i16((length * steps_per_radius).to_int_clamped(-20000, 20000))
 }
 
 fn grains_at(places: [Place], fate: Fate) -> List<Grain> {
-  places.map(((x, y)) => Grain { at: point(F64(x), F64(y)) / steps_per_radius, fate })
+  places.map(place => grain_at(place, fate))
+}
+
+// Rounding can carry a grain just across the rim, so one on the wrong side is nudged back.
+fn grain_at(place: Place, fate: Fate) -> Grain {
+  at = point(F64(place.0), F64(place.1)) / steps_per_radius
+  match fate {
+    :loose if not sand.is_on_plate(at) => Grain { at: at * 0.9997, fate }
+    :spilled if sand.is_on_plate(at) => Grain { at: at * 1.0003, fate }
+    else => Grain { at, fate }
+  }
+}
+
+// So rounding is never the reason that a save is refused.
+pub proof fn saved_grain_keeps_its_side_of_the_rim(at: Point) {
+  claim if sand.is_on_plate(at) { sand.is_on_plate(grain_at(place_of(at), :loose).at) }
+  claim if not sand.is_on_plate(at) { not sand.is_on_plate(grain_at(place_of(at), :spilled).at) }
+
+  x = F64(in_steps(at.x)) / steps_per_radius
+  y = F64(in_steps(at.y)) / steps_per_radius
+  prove identical(at.length_squared(), at.x * at.x + at.y * at.y)
+  if at.x.abs() <= 1.1 and at.y.abs() <= 1.1 {
+    nudge_is_enough(at.x, at.y, x, y)
+  } else {
+    far_is_off(at.x, at.y)
+    far_is_off(x, y)
+  }
+}
+
+proof fn far_is_off(x: F64, y: F64) {
+  require not (x.abs() < 1.05 and y.abs() < 1.05)
+  claim not (x * x + y * y <= 1.0)
+}
+
+proof fn nudge_is_enough(a: F64, b: F64, x: F64, y: F64) {
+  require a.abs() <= 1.1, b.abs() <= 1.1, (x - a).abs() <= 0.000101, (y - b).abs() <= 0.000101
+  require x.abs() <= 1.2, y.abs() <= 1.2
+  claim if a * a + b * b <= 1.0 {
+    (x * 0.9997) * (x * 0.9997) + (y * 0.9997) * (y * 0.9997) <= 1.0
+  }
+
+  claim if a * a + b * b > 1.0 {
+    (x * 1.0003) * (x * 1.0003) + (y * 1.0003) * (y * 1.0003) > 1.0
+  }
 }
 
 pub fn Saves.keep(edit self, saved: SavedGame) {
@@ -53,7 +104,7 @@ pub fn Saves.keep(edit self, saved: SavedGame) {
   @games.push(saved)
 }
 
-// A city starts afresh if it has no save, or if the sand in its save doesn't add up.
+// A city starts afresh if it has no save, or if its save doesn't account for every grain.
 pub fn Saves.game_of(self, city: City) -> Game {
   saved = @games.first_where(game => game.city == city) else return Game(city)
   var grains = grains_at(saved.loose, :loose) + grains_at(saved.spilled, :spilled)

@@ -1,3 +1,5 @@
+import ../geometry { polar }
+
 fn played() -> Game {
   var game = Game(:aubade)
   for notch in [90, 6] {
@@ -48,4 +50,30 @@ test "a city is ticked as finished only if it would come back finished" {
   expect not Saves { games: [saved] }.is_finished(:aubade)
   saved.loose.truncate(6000 - 2060)
   expect City.all.filter(city => Saves { games: [saved] }.is_finished(city)) == [City.aubade]
+}
+
+test "a save with a grain on the wrong side of the rim is refused" {
+  var saved = SavedGame(played())
+  match each(0..4) {
+    0 => saved.loose.fill((20000, 0))
+    1 => saved.loose[7] = (-7075, 7075)
+    2 => saved.spilled[0] = (0, 0)
+    else => saved.spilled[0] = (0, -9995)
+  }
+
+  expect Saves { games: [saved] }.game_of(:aubade) == Game(:aubade)
+}
+
+// Rounding carries many of these across the rim, which mustn't cost the player the city.
+test "a game comes back though all its sand is within a hair of the rim" {
+  radius = each(1.0, 1.0 + 1e-12, 1.00005, 0.99995)
+  places = List.filled_by(6000, i => polar(radius, F64(i)))
+  grains =
+    places.map(at => Grain { at, fate: if sand.is_on_plate(at) { :loose } else { :spilled } })
+  var game = Game.restored(:aubade, grains, [], 1, 1) else panic("it was refused")
+  for _ in 0..3 {
+    game = Saves { games: [SavedGame(game)] }.game_of(:aubade)
+    expect game.strokes == 1 and game.tally() == sand.tally(grains)
+    expect game.grains.all(grain => grain.at.length().is_near(1.0, 0.001))
+  }
 }
