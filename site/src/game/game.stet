@@ -146,21 +146,76 @@ pub fn Game.shake(edit self, figure: Figure, ticks: Size) {
 
 // The bow has lifted and the sand is at rest, so each building that has enough of it rises.
 pub fn Game.settle(edit self) -> ignorable List<Building> {
+  claim @city == old @city and @ticks == old @ticks and @strokes == old @strokes + 1
+  claim @raised == old @raised + result
+
+  // Nothing rises without its sand, and no site that has its sand is left waiting.
+  claim every building in result {
+    any site in @city.sites() {
+      site.building == building and has_its_sand(site, old @grains)
+    }
+  }
+
+  claim every site in @city.sites() {
+    @raised.has(site.building) or not has_its_sand(site, @grains)
+  }
+
+  claim only_built_into(result, old @grains, @grains)
+
   @strokes += 1
   var risen = List<Building>()
-  for site in @waiting() {
+  waiting = @waiting()
+  for tried, site in waiting {
+    invariant only_built_into(risen, old @grains, @grains)
+    invariant every building in risen {
+      any own in @city.sites() { own.building == building and has_its_sand(own, old @grains) }
+    }
+
+    invariant every earlier in waiting[..tried] {
+      @raised.has(earlier.building) or not has_its_sand(earlier, @grains)
+    }
+
+    spec before = @grains
+    proof building_adds_no_sand(site, risen, old @grains, before)
     if @raise(site) { risen.push(site.building) }
+    prove every other in waiting {
+      has_its_sand(other, before) or not has_its_sand(other, @grains)
+    } by {
+      building_adds_no_sand(other, [site.building], before, @grains)
+    }
   }
 
   risen
 }
 
+// No grain has moved, and the only ones that have changed are loose ones that these buildings took.
+spec fn only_built_into(buildings: [Building], before: [Grain], after: [Grain]) -> Bool {
+  after.size == before.size and every i in 0..before.size {
+    identical(after[i].at, before[i].at)
+      and (after[i].fate == before[i].fate
+        or (before[i].fate == :loose and after[i].fate is :built(taker) and buildings.has(taker)))
+  }
+}
+
+proof fn building_adds_no_sand(site: Site, buildings: [Building], before: [Grain], after: [Grain]) {
+  require only_built_into(buildings, before, after)
+  claim after.count(grain => grain.lies_on(site.footprint))
+    <= before.count(grain => grain.lies_on(site.footprint))
+
+  if not before.is_empty() {
+    building_adds_no_sand(site, buildings, before[..before.size - 1], after[..after.size - 1])
+  }
+}
+
+spec fn has_its_sand(site: Site, grains: [Grain]) -> Bool {
+  grains.count(grain => grain.lies_on(site.footprint)) >= site.building.grains
+}
+
 fn Game.raise(edit self, site: Site) -> Bool {
   proved require any planned in @city.sites() { identical(planned, site) }
-  spec has_enough =
-    (old @grains).count(grain => grain.lies_on(site.footprint)) >= site.building.grains
-  claim result == (has_enough and not (old @raised).has(site.building))
+  claim result == (has_its_sand(site, old @grains) and not (old @raised).has(site.building))
   claim if result { @raised == old @raised + [site.building] } else { identical(self, old self) }
+  claim only_built_into([site.building], old @grains, @grains)
 
   if @raised.has(site.building) { return false }
   if sand.lying_on(@grains, site.footprint) < site.building.grains { return false }

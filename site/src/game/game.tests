@@ -70,3 +70,16 @@ test "a building is restored only in a city whose plan has it" {
   expect Game.restored(:cantilena, grains, [:gate], 0, 0) is not none
   expect Game.restored(:aubade, grains, [:gate], 0, 0) is none
 }
+
+test "a whole city can rise at once, since no footprint takes another's sand" {
+  city = each(City.all)
+  var grains = city.sites().flat_map(site => {
+    List.filled(site.building.grains, Grain { at: site.footprint.center })
+  })
+
+  grains.grow_by(city.sand - grains.size, Grain { at: point(1.01, 0.0), fate: :spilled })
+  var game = Game { city, grains }
+  expect game.spare() == 0 and not game.is_finished()
+  expect game.settle() == city.sites().map(site => site.building)
+  expect game.spare() == 0 and game.is_finished()
+}
