@@ -6,6 +6,8 @@ import ./cities { Building, City, Site }
 import ./footprint { Footprint }
 import ./sand { Grain, Tally }
 
+part lemmas/game
+
 // What each grain of a building weighs, as a share of the plate's mass.
 const built_grain_mass = 0.000025
 
@@ -65,6 +67,8 @@ pub fn Game.restored(
 
 pub fn Game.tally(self) -> Tally {
   claim result.loose + result.built + result.spilled == @city.sand
+  claim result.loose == @grains.count(grain => grain.fate == :loose)
+  claim result.spilled == @grains.count(grain => grain.fate == :spilled)
 
   sand.tally(@grains)
 }
@@ -89,6 +93,13 @@ pub fn Progress.share(self) -> F64 {
 }
 
 pub fn Game.progress(self) -> List<Progress> {
+  claim result.size == @city.sites().size
+  claim every i, site in @city.sites() {
+    identical(result[i].site, site)
+      and result[i].is_raised == @raised.has(site.building)
+      and result[i].lying == @grains.count(grain => grain.lies_on(site.footprint))
+  }
+
   @city.sites().map(site => {
     lying = sand.lying_on(@grains, site.footprint)
     Progress { site, is_raised: @raised.has(site.building), lying }
@@ -97,12 +108,24 @@ pub fn Game.progress(self) -> List<Progress> {
 
 pub fn Game.walls(self) -> List<Footprint> { @standing().map(site => site.footprint) }
 
-pub fn Game.is_finished(self) -> Bool { @waiting().is_empty() }
+pub fn Game.is_finished(self) -> Bool {
+  claim result == every site in @city.sites() { @raised.has(site.building) }
+
+  @waiting().is_empty()
+}
 
 // How many more grains can be spilled. Below zero, there are too few left to finish the city.
 pub fn Game.spare(self) -> Int {
+  // Only spilling can lose a city. What has been built, and in what order, makes no difference.
+  claim result
+    == @city.sand - needed_by(@city.sites()) - @grains.count(grain => grain.fate == :spilled)
+
+  proof built_sand_is_on_the_plan(@city, @grains)
+  proof needs_split(@city.sites(), @raised, @grains)
   @tally().loose - @waiting().sum(site => site.building.grains)
 }
+
+spec fn needed_by(sites: [Site]) -> Int { sites.sum(site => site.building.grains) }
 
 // Sums of floats depend on their order, so the load is always listed in the same one.
 pub fn Game.load(self, clamps: [Notch]) -> Load {
@@ -124,13 +147,6 @@ pub proof fn same_bowing_gives_same_figure(a: Game, b: Game, bow: Notch, clamps:
   }
 
   same_sites_among(a.city.sites(), a.raised, b.raised)
-}
-
-proof fn same_sites_among(sites: [Site], a: [Building], b: [Building]) {
-  require every building: Building { a.has(building) == b.has(building) }
-  claim identical(sites_among(sites, a), sites_among(sites, b))
-
-  if not sites.is_empty() { same_sites_among(sites[..sites.size - 1], a, b) }
 }
 
 pub fn Game.shake(edit self, figure: Figure, ticks: Size) {
@@ -194,16 +210,6 @@ spec fn only_built_into(buildings: [Building], before: [Grain], after: [Grain]) 
     identical(after[i].at, before[i].at)
       and (after[i].fate == before[i].fate
         or (before[i].fate == :loose and after[i].fate is :built(taker) and buildings.has(taker)))
-  }
-}
-
-proof fn building_adds_no_sand(site: Site, buildings: [Building], before: [Grain], after: [Grain]) {
-  require only_built_into(buildings, before, after)
-  claim after.count(grain => grain.lies_on(site.footprint))
-    <= before.count(grain => grain.lies_on(site.footprint))
-
-  if not before.is_empty() {
-    building_adds_no_sand(site, buildings, before[..before.size - 1], after[..after.size - 1])
   }
 }
 
