@@ -1,9 +1,16 @@
 import ./caption { Caption }
 import ./finale { Plaque }
+import ./game/architect
+import ./game/game { Game }
+import ./game/sand
 import ./keys
 import ./panel
 import ./play
 import ./stage { Stage }
+
+// Nothing shakes the sand without going through Game.bow, which holds it to the game's own figure.
+// The architect only rehearses, on a copy.
+claim never uses sand.shake except [Game.bow, architect.advise]
 
 view Page() {
   <main

@@ -2,12 +2,11 @@
 import storage
 import extra/undo
 import ./game/cities { Building, City }
-import ./game/game { Game }
+import ./game/game { Bowing, Game }
 import ./game/saves { SavedGame, Saves }
 import ./game/tools { Tools, clamp_count }
 import ./geometry { Point }
 import ./hints
-import ./plate/figure { Figure }
 import ./plate/hopping { ticks_per_second }
 import ./plate/rim { Notch }
 
@@ -41,11 +40,16 @@ pub live is_finished = @game.is_finished()
 pub live spare = @game.spare()
 pub live note = rim.note_at(@tools.bow)
 pub live load = @game.load(@tools.clamps)
-pub live figure = Figure(@tools.bow, @load)
+live setup = @game.setup(@tools)
+live bowing = Bowing(@setup)
+pub live figure = @bowing.figure
 pub live tally = @game.tally()
 pub live progress = @game.progress()
 
 pub live finished_cities = City.all.filter(city => @saves.value.is_finished(city))
+
+// No proof can see a live value, so the figure that's drawn is checked throughout each page test.
+tested claim @figure == @game.figure(@tools.bow, @tools.clamps)
 
 fn save() {
   saved = SavedGame(@game)
@@ -167,6 +171,6 @@ pub fn pass_time(seconds: F64) {
   most = if @last_tick is some(last) { last - @game.ticks } else { ticks_per_second }
   ticks = @ticks_owed.round().to_int_clamped(0, most)
   @ticks_owed -= F64(ticks)
-  @game.shake(@figure, ticks)
+  @game.bow(@tools, @bowing, ticks)
   if @last_tick == @game.ticks { let_go() }
 }

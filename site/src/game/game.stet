@@ -5,6 +5,7 @@ import ../plate/vibration { Load, Weight }
 import ./cities { Building, City, Site }
 import ./footprint { Footprint }
 import ./sand { Grain, Tally }
+import ./tools { Tools }
 
 part lemmas/game
 
@@ -127,30 +128,94 @@ pub fn Game.spare(self) -> Int {
 
 spec fn needed_by(sites: [Site]) -> Int { sites.sum(site => site.building.grains) }
 
-// Sums of floats depend on their order, so the load is always listed in the same one.
 pub fn Game.load(self, clamps: [Notch]) -> Load {
-  weights = @standing().map(site => {
+  claim is_permutation(result.clamps, clamps)
+
+  // Each building that stands weighs on the middle of its footprint, and nothing else does.
+  spec built = @city.sites().filter(site => @raised.has(site.building))
+  claim result.weights.size == built.size
+  claim every i, site in built {
+    identical(result.weights[i].at, site.footprint.center)
+      and identical(result.weights[i].mass, F64(site.building.grains) * built_grain_mass)
+  }
+
+  load_of(@city, @raised, clamps)
+}
+
+// Sums of floats depend on their order, so the load is always listed in the same one.
+fn load_of(city: City, raised: [Building], clamps: [Notch]) -> Load {
+  weights = sites_among(city.sites(), raised).map(site => {
     Weight { at: site.footprint.center, mass: F64(site.building.grains) * built_grain_mass }
   })
 
   Load { weights, clamps: clamps.sorted() }
 }
 
-pub fn Game.figure(self, bow: Notch, clamps: [Notch]) -> Figure { Figure(bow, @load(clamps)) }
+pub fn Game.figure(self, bow: Notch, clamps: [Notch]) -> Figure {
+  claim identical(result, Figure(bow, @load(clamps)))
+  claim identical(result, Setup { city: @city, raised: @raised, bow, clamps }.figure())
 
-// A figure doesn't depend on the sand, on earlier strokes, or on which building rose first.
-pub proof fn same_bowing_gives_same_figure(a: Game, b: Game, bow: Notch, clamps: [Notch]) {
-  require a.city == b.city
+  Setup { city: @city, raised: @raised, bow, clamps }.figure()
+}
+
+// A figure doesn't depend on the sand, on earlier strokes, on which building rose first, or on
+// which clamp was set first.
+pub proof fn same_bowing_gives_same_figure(
+  a: Game,
+  b: Game,
+  bow: Notch,
+  clamps: [Notch],
+  reordered: [Notch],
+) {
+  require a.city == b.city, is_permutation(clamps, reordered)
   require every building: Building { a.raised.has(building) == b.raised.has(building) }
   claim if a.figure(bow, clamps) returns figure {
-    if b.figure(bow, clamps) returns other { identical(figure, other) }
+    if b.figure(bow, reordered) returns other { identical(figure, other) }
   }
 
   same_sites_among(a.city.sites(), a.raised, b.raised)
+  prove clamps.sorted() == reordered.sorted()
+}
+
+// All that a figure is made from. Unlike a game, it stays the same from one frame to the next.
+pub type Setup { city: City, raised: List<Building>, bow: Notch, clamps: List<Notch> }
+
+pub fn Game.setup(self, tools: Tools) -> Setup {
+  Setup { city: @city, raised: @raised, bow: tools.bow, clamps: tools.clamps }
+}
+
+fn Setup.figure(self) -> Figure { Figure(@bow, load_of(@city, @raised, @clamps)) }
+
+// A figure is too slow to work out for each frame, so the page keeps one, with its setup.
+pub type Bowing { setup: Setup, pub readonly figure: Figure }
+  claim identical(@figure, @setup.figure())
+
+pub fn Bowing.new(setup: Setup) -> Bowing {
+  claim result.setup == setup
+
+  Bowing { setup, figure: setup.figure() }
+}
+
+pub proof fn kept_figure_is_the_games(game: Game, tools: Tools) {
+  claim if Bowing(game.setup(tools)) returns kept {
+    if game.figure(tools.bow, tools.clamps) returns own { identical(kept.figure, own) }
+  }
+}
+
+// This is how the page moves the sand. It panics if the page's figure is out of date.
+pub fn Game.bow(edit self, tools: Tools, bowing: Bowing, ticks: Size) {
+  require bowing.setup == @setup(tools)
+  claim @ticks == old @ticks + ticks
+  claim before Game.shake(shaken, used, _) {
+    if shaken.figure(tools.bow, tools.clamps) returns own { identical(used, own) }
+  }
+
+  @shake(bowing.figure, ticks)
 }
 
 pub fn Game.shake(edit self, figure: Figure, ticks: Size) {
-  claim @city == old @city and @raised == old @raised
+  claim @city == old @city and @raised == old @raised and @ticks == old @ticks + ticks
+  claim before sand.shake(_, used, _, _) { identical(used, figure) }
   claim every i, grain in old @grains { grain.fate == :loose or identical(@grains[i], grain) }
 
   walls = @walls()
