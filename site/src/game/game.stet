@@ -66,6 +66,12 @@ pub fn Game.restored(
   }
 }
 
+// Restoring never refuses or alters a game that could really be played.
+pub proof fn every_game_is_restored(game: Game) {
+  claim Game.restored(game.city, game.grains, game.raised, game.ticks, game.strokes) is some(back)
+    and identical(back, game)
+}
+
 pub fn Game.tally(self) -> Tally {
   claim result.loose + result.built + result.spilled == @city.sand
   claim result.loose == @grains.count(grain => grain.fate == :loose)

@@ -84,14 +84,26 @@ pub proof fn saved_grain_keeps_its_side_of_the_rim(at: Point) {
   }
 }
 
+fn Saves.save_of(self, city: City) -> read SavedGame? {
+  @games.first_where(game => game.city == city)
+}
+
 pub fn Saves.keep(edit self, saved: SavedGame) {
+  // The later save of a city is the one that's kept, and no other city loses its own.
+  claim @save_of(saved.city) == saved
+  claim every city: City {
+    city == saved.city or @save_of(city) == (old self).save_of(city)
+  }
+
   @games.retain(other => other.city != saved.city)
   @games.push(saved)
 }
 
 // A city starts afresh if it has no save, or if its save doesn't account for every grain.
 pub fn Saves.game_of(self, city: City) -> Game {
-  saved = @games.first_where(game => game.city == city) else return Game(city)
+  claim result.city == city
+
+  saved = @save_of(city) else return Game(city)
   var grains = grains_at(saved.loose, :loose) + grains_at(saved.spilled, :spilled)
   for site in city.sites() {
     if not saved.raised.has(site.building) { continue }
@@ -106,6 +118,6 @@ pub fn Saves.game_of(self, city: City) -> Game {
 
 pub fn Saves.is_finished(self, city: City) -> Bool {
   // Restoring a game is slow, so that's only done for a save that says it's finished.
-  saved = @games.first_where(game => game.city == city) else return false
+  saved = @save_of(city) else return false
   city.sites().all(site => saved.raised.has(site.building)) and @game_of(city).is_finished()
 }

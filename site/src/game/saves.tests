@@ -1,4 +1,7 @@
 import ../geometry { polar }
+import ../helpers { solution_of }
+import ../plate/rim { Notch }
+import ./tools { Tools }
 
 fn played() -> Game {
   var game = Game(:aubade)
@@ -76,4 +79,44 @@ test "a game comes back though all its sand is within a hair of the rim" {
     expect game.strokes == 1 and game.tally() == sand.tally(grains)
     expect game.grains.all(grain => grain.at.length().is_near(1.0, 0.001))
   }
+}
+
+type Move = stroke(Notch) | clamp(Notch) | unclamp
+type Moves = List<Move> where 1 <= it.size <= 6
+type Opening = Int where 0 <= it <= 10
+
+fn expect_to_come_back(game: Game) {
+  back = Saves { games: [SavedGame(game)] }.game_of(game.city)
+  expect (back.tally(), back.raised, back.ticks, back.strokes)
+    == (game.tally(), game.raised, game.ticks, game.strokes)
+  for fate in [Fate.loose, Fate.spilled] {
+    restored = back.grains.filter(grain => grain.fate == fate)
+    for i, grain in game.grains.filter(grain => grain.fate == fate) {
+      expect (restored[i].at - grain.at).length() < 0.0005
+    }
+  }
+}
+
+// Part of the solution is played first, so that there are buildings on the plate.
+test "any play keeps sand out of the buildings, and comes back" (
+  city: City,
+  opening: Opening,
+  moves: Moves,
+) {
+  set_time_limit(2m)
+  var game = Game(city), tools = Tools()
+  for move in solution_of(city)[..opening].map(notch => Move.stroke(notch)) + moves {
+    match move {
+      :stroke(notch) => {
+        tools.move_bow(notch)
+        game.shake(game.figure(tools.bow, tools.clamps), 60)
+        expect game.progress().all(plot => not plot.is_raised or plot.lying == 0)
+        game.settle()
+      }
+      :clamp(notch) => tools.set_clamp(notch)
+      :unclamp => tools.remove_clamps()
+    }
+  }
+
+  expect_to_come_back(game)
 }
