@@ -1,4 +1,5 @@
 import test_tabs { BrowserTab, css, wait }
+import ./game/cities { City }
 import ./game/game { Game }
 import ./geometry { lifted, point, polar }
 import ./helpers {
@@ -97,6 +98,31 @@ test "Aubade can be finished by hand" {
   helpers.finish(tab, :aubade)
   expect counts(tab) == ["raised", "raised", "raised", "raised"]
   expect ledger(tab) == ["3,797", "2,060", "143"]
+}
+
+// A browser's sines needn't match those that the rules' own tests run with.
+test "the two larger cities can be finished by hand too" {
+  set_time_limit(5m)
+  (city, built) = each((City.cantilena, "2,590"), (City.carillon, "3,960"))
+  tab = open_studio()
+  tab.click(city.title)
+  helpers.finish(tab, city)
+  tab.reload()
+  expect counts(tab) == List<Text>.filled(city.sites().size, "raised") and ledger(tab)[1] == built
+  expect tab.is_visible("{city.title} ✓")
+}
+
+test "a second's bowing moves the sand alike when frames don't line up with ticks" {
+  set_time_limit(3m)
+  tab = open_studio()
+  tab.resize(360, 640)
+  tab.set_frame_rate(each(25, 100))
+  wait(1s)
+  stroke(tab, 40, 1s)
+
+  var game = Game(:aubade)
+  game.shake(game.figure(40, []), 60)
+  expect counts(tab) == game.progress().map(plot => "{plot.lying} of {plot.site.building.grains}")
 }
 
 test "on a phone, the whole table is in view and can be bowed" {
