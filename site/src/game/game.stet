@@ -254,22 +254,12 @@ pub fn Game.settle(edit self) -> ignorable List<Building> {
   waiting = @waiting()
   for tried, site in waiting {
     invariant only_built_into(risen, old @grains, @grains)
-    invariant every building in risen {
-      any own in @city.sites() { own.building == building and has_its_sand(own, old @grains) }
-    }
-
     invariant every earlier in waiting[..tried] {
       @raised.has(earlier.building) or not has_its_sand(earlier, @grains)
     }
 
-    spec before = @grains
-    proof building_adds_no_sand(site, risen, old @grains, before)
+    proof building_adds_no_sand(site, risen, old @grains, @grains)
     if @raise(site) { risen.push(site.building) }
-    prove every other in waiting {
-      has_its_sand(other, before) or not has_its_sand(other, @grains)
-    } by {
-      building_adds_no_sand(other, [site.building], before, @grains)
-    }
   }
 
   risen

@@ -28,6 +28,8 @@ proof fn built_sand_is_on_the_plan(city: City, grains: [Grain]) {
 
   if not grains.is_empty() {
     built_sand_is_on_the_plan(city, grains[..grains.size - 1])
+
+    // No plan has a building twice, so no grain is counted twice.
     prove city.sites().all_distinct(site => site.building)
     last_grain_is_held_once(city.sites(), grains)
   }
