@@ -49,6 +49,11 @@ pub fn color_at(tab: BrowserTab, at: Point3) -> TestColor {
   tab.color_at(plate(), pixel.x, pixel.y)
 }
 
+pub fn is_clamp_drawn(tab: BrowserTab, notch: Notch) -> Bool {
+  screw = color_at(tab, lifted(rim.place_of(notch), 0.13))
+  screw.r > screw.b + 60
+}
+
 // The grains that are loose, built in and spilled.
 pub fn ledger(tab: BrowserTab) -> List<Text> { tab.texts(css(".ledger dd")) }
 

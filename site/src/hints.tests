@@ -1,6 +1,10 @@
 import test_tabs { BrowserTab, becomes_true, css, wait }
+import ./game/game { Game }
+import ./game/saves { SavedGame }
 import ./geometry { lifted, point }
-import ./helpers { caption, color_at, counts, ledger, open_studio, point_to, stroke }
+import ./helpers {
+  caption, color_at, counts, is_clamp_drawn, ledger, load_save, open_studio, point_to, stroke,
+}
 
 with test_tabs
 
@@ -22,7 +26,27 @@ test "doing what a hint says raises the building that it names" {
   expect tab.texts(css(".raised .name")) == ["Rotunda"]
 }
 
+test "a hint that needs a clamp sets it" {
+  set_time_limit(2m)
+
+  // Only the harbour is left, and all the sand is on the far side of the rotunda.
+  stranded = SavedGame {
+    ..SavedGame(Game(:aubade)),
+    raised: [:colonnade, :rotunda, :observatory],
+    loose: List.filled(4360, (i16(-4000), i16(3000))),
+  }
+
+  tab = open_studio()
+  load_save(tab, stranded)
+  wait(250ms)
+  expect not is_clamp_drawn(tab, 111)
+  tab.click("Hint")
+  wait(500ms)
+  expect caption(tab).starts_with("For the Harbour") and is_clamp_drawn(tab, 111)
+}
+
 test "a hint goes once it no longer applies" {
+  set_time_limit(2m)
   tab = open_studio()
   tab.click("Hint")
   wait(500ms)
@@ -37,6 +61,7 @@ test "a hint goes once it no longer applies" {
 }
 
 test "the architect stops playing when asked, even in the middle of a stroke" {
+  set_time_limit(2m)
   tab = open_studio()
   poured = counts(tab)
   tab.click("Play for me")

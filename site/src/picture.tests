@@ -1,4 +1,5 @@
 import test_tabs { BrowserTab, TestColor, css, wait }
+import ./game/cities { Site }
 import ./game/game { Game }
 import ./game/saves { SavedGame }
 import ./geometry { lifted, point }
@@ -77,6 +78,45 @@ test "the dial's figures follow the buildings' weights" {
   wait(250ms)
   expect bent.count(at => is_on_medallion(tab, note, at)) == 0
   expect straight.count(at => is_on_medallion(tab, note, at)) == 10
+}
+
+test "a second clamp changes both the blue lines and the dial" {
+  set_time_limit(2m)
+  note = Note.compass
+  tab = open_studio()
+  for notch in [55, 80] {
+    point_to(tab, rim.place_of(notch))
+    tab.press("c")
+  }
+
+  point_to(tab, rim.place_of(note.middle()))
+  wait(250ms)
+  both = Figure(note.middle(), Load { clamps: [55, 80] })
+  expect samples_of(both).count(at => is_blue(color_at(tab, lifted(at, 0.0)))) >= 9
+  for notch in [55, 80] {
+    one = Figure(note.middle(), Load { clamps: [notch] })
+    expect not places_only_on(one, both).any(at => is_blue(color_at(tab, lifted(at, 0.0))))
+    expect not places_only_on(one, both).any(at => is_on_medallion(tab, note, at))
+    expect places_only_on(both, one).all(at => is_on_medallion(tab, note, at))
+  }
+}
+
+fn is_pencilled(tab: BrowserTab, site: Site) -> Bool {
+  outline = site.footprint.outline()
+  List.filled_by(5, i => outline[i * outline.size / 5]).all(at => {
+    pixel = pixel_of(tab, lifted(at, 0.0))
+    tab.color_at(css("#ground"), pixel.x, pixel.y).g > 120
+  })
+}
+
+test "each footprint of the city on the table is pencilled where it counts sand" {
+  set_time_limit(2m)
+  tab = open_studio()
+  expect City.aubade.sites().all(site => is_pencilled(tab, site))
+  tab.click("Carillon")
+  wait(250ms)
+  expect City.carillon.sites().all(site => is_pencilled(tab, site))
+  expect not is_pencilled(tab, City.aubade.sites()[0])
 }
 
 fn is_sandy(color: TestColor) -> Bool { color.a > 200 and color.r > color.b + 40 }

@@ -1,7 +1,7 @@
 import test_tabs { BrowserTab, wait }
 import ./game/game { Game }
 import ./geometry { lifted }
-import ./helpers { color_at, counts, open_studio, pixel_of, plate, point_to, stroke }
+import ./helpers { counts, is_clamp_drawn, open_studio, pixel_of, plate, point_to, stroke }
 
 with test_tabs
 
@@ -20,8 +20,7 @@ test "a clamp that's dragged to the rim is drawn there, and changes the figure" 
   tab = open_studio()
   drag(tab, clamps.resting_places[0], rim.place_of(25))
   stroke(tab, 6, 1s)
-  screw = color_at(tab, lifted(rim.place_of(25), 0.13))
-  expect screw.r > screw.b + 60
+  expect is_clamp_drawn(tab, 25) and not is_clamp_drawn(tab, 100)
 
   var game = Game(:aubade)
   game.shake(game.figure(6, [25]), 60)
@@ -35,6 +34,7 @@ test "the sand feels both clamps and the building that stands" {
   drag(tab, clamps.resting_places[0], rim.place_of(100))
   drag(tab, clamps.resting_places[1], rim.place_of(25))
   stroke(tab, 42, 1s)
+  expect is_clamp_drawn(tab, 25) and is_clamp_drawn(tab, 100)
 
   var game = Game(:aubade)
   game.shake(game.figure(6, []), 120)
@@ -53,6 +53,20 @@ test "a clamp can be moved along the rim, and dragged off it" {
   expect has_clamps(tab, "2 clamps")
   drag(tab, rim.place_of(70), point(0.0, 0.0))
   expect has_clamps(tab, "1 clamp")
+}
+
+test "the clamps come off on starting again, on a change of city and on a reload" {
+  tab = open_studio()
+  tab.press("c")
+  stroke(tab, 40, 250ms)
+  expect has_clamps(tab, "1 clamp")
+  match each(0..3) {
+    0 => tab.click("Start again")
+    1 => tab.click("Carillon")
+    else => tab.reload()
+  }
+
+  expect has_clamps(tab, "0 clamps")
 }
 
 test "a clamp goes back to its place if the touch is interrupted" {
