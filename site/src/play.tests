@@ -110,6 +110,16 @@ test "when two tabs bow the same city at once, the stroke that ends later is the
   }
 }
 
+test "a stroke in a tab that was left open doesn't pull down what another tab has built" {
+  set_time_limit(2m)
+  (left_open, busy) = (open_studio(), open_studio())
+  stroke(busy, 6, 2s)
+  wait(250ms)
+  stroke(left_open, 40, 250ms)
+  busy.reload()
+  expect counts(busy)[0] == "raised" and strokes_saved(busy) == 2
+}
+
 test "two tabs that play different cities keep both" {
   set_time_limit(2m)
   (first, second) = (open_studio(), open_studio())
