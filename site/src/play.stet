@@ -26,6 +26,9 @@ pub var tools = Tools()
 var hand = Hand.empty
 var history = undo.History<Game>.new(max_steps: 60)
 
+// The revision of the save that the game on the table carries on from.
+var revision = @saves.value.revision_of(@saves.value.city)
+
 // The buildings that the latest stroke raised.
 pub var just_raised = List<Building>()
 
@@ -52,8 +55,9 @@ pub live finished_cities = City.all.filter(city => @saves.value.is_finished(city
 tested claim @figure == @game.figure(@tools.bow, @tools.clamps)
 
 fn save() {
-  saved = SavedGame(@game)
-  @saves.change(it => it.keep(saved))
+  (saved, played_from) = (SavedGame(@game), @revision)
+  _ = @saves.change(it => it.keep(saved, played_from))
+  @revision = @saves.value.revision_of(@game.city)
 }
 
 pub fn visit(city: City) {
@@ -61,6 +65,7 @@ pub fn visit(city: City) {
   interrupt()
   @saves.change(it => it.city = city)
   @game = @saves.value.game_of(city)
+  @revision = @saves.value.revision_of(city)
   @history.clear()
   clear_table()
 }

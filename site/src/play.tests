@@ -120,6 +120,48 @@ test "a stroke in a tab that was left open doesn't pull down what another tab ha
   expect counts(busy)[0] == "raised" and strokes_saved(busy) == 2
 }
 
+// Saves Aubade with its colonnade standing, as another tab would.
+fn build_elsewhere(tab: BrowserTab, is_heard: Bool) {
+  var built = Game(:aubade)
+  built.shake(built.figure(6, []), 120)
+  built.settle()
+  var stored = json.decode<Saves>(tab.stored(:local, "saves") else panic("nothing is saved"))
+  stored.keep(SavedGame(built), stored.revision_of(:aubade))
+  tab.store(:local, "saves", json.encode(stored), is_heard: is_heard)
+}
+
+type Saving = lift_bow | leave_tab | leave_city | open_help | undo | start_again | play_for_me
+
+test "however a tab that has fallen behind comes to save, it takes up the newer city instead" {
+  set_time_limit(5m)
+  tab = open_studio()
+  tab.resize(360, 640)
+  stroke(tab, 40, 250ms)
+  saving = each(Saving.all)
+  if saving is :lift_bow | :leave_tab | :leave_city | :open_help {
+    tab.key_down("space")
+    wait(250ms)
+  }
+
+  build_elsewhere(tab, each(true, false))
+  match saving {
+    :lift_bow => tab.key_up("space")
+    :leave_tab => tab.hide()
+    :leave_city => for city in ["Carillon", "Aubade"] { tab.click(city) }
+    :open_help => for button in ["How to play", "Close"] { tab.click(button) }
+    :undo => tab.press("ctrl+z")
+    :start_again => if counts(tab)[0] != "raised" { tab.click("Start again") }
+    :play_for_me => {
+      tab.click("Play for me")
+      wait(2s)
+    }
+  }
+
+  expect counts(tab)[0] == "raised" and (saving is :play_for_me or tab.is_disabled("Undo"))
+  tab.reload()
+  expect counts(tab)[0] == "raised"
+}
+
 test "two tabs that play different cities keep both" {
   set_time_limit(2m)
   (first, second) = (open_studio(), open_studio())

@@ -22,6 +22,8 @@ pub data SavedGame {
   spilled: List<Place>,
   ticks: u32,
   strokes: u32,
+  // How many times the city has been saved. Unlike the strokes, it goes up on Undo too.
+  revision: u32 = 0,
 }
 
 pub SavedGame is Json
@@ -88,15 +90,26 @@ fn Saves.save_of(self, city: City) -> read SavedGame? {
   @games.first_where(game => game.city == city)
 }
 
-pub fn Saves.keep(edit self, saved: SavedGame) {
-  // The later save of a city is the one that's kept, and no other city loses its own.
-  claim @save_of(saved.city) == saved
+pub fn Saves.revision_of(self, city: City) -> u32 { @save_of(city)?.revision else 0 }
+
+// `played_from` is the revision of the save that this game carries on from.
+pub fn Saves.keep(edit self, saved: SavedGame, played_from: u32) -> ignorable Bool {
+  // A save is never replaced by a game that was played without it, and is by any other.
+  claim result == ((old self).revision_of(saved.city) <= played_from)
+  claim if result {
+    @save_of(saved.city) == SavedGame { ..saved, revision: played_from.saturating_add(1) }
+  } else {
+    identical(self, old self)
+  }
+
+  // No other city loses its own.
   claim every city: City {
     city == saved.city or @save_of(city) == (old self).save_of(city)
   }
 
   @games.retain(other => other.city != saved.city)
-  @games.push(saved)
+  @games.push(SavedGame { ..saved, revision: played_from.saturating_add(1) })
+  true
 }
 
 // A city starts afresh if it has no save, or if its save doesn't account for every grain.

@@ -17,8 +17,8 @@ test "a game comes back as it was saved, and leaves the other cities alone" {
   game = played()
   expect game.tally().spilled > 0 and game.tally().built > 0
   var saves = Saves {}
-  saves.keep(SavedGame(Game(:aubade)))
-  saves.keep(SavedGame(game))
+  saves.keep(SavedGame(Game(:aubade)), 0)
+  saves.keep(SavedGame(game), 1)
   back = json.decode<Saves>(json.encode(saves)).game_of(:aubade)
   expect (back.tally(), back.raised, back.ticks, back.strokes)
     == (game.tally(), game.raised, 240, 2)
