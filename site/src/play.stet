@@ -19,7 +19,7 @@ type Hand =
   | bowing(before: Frozen<Game>)
   | carrying(at: Point, before: Tools, without: Tools)
 
-live saves = storage.slot("saves", Saves {})
+live saves = storage.slot("saves", Saves {}, on.outside_change: catch_up())
 
 pub var game = @saves.value.game_of(@saves.value.city)
 pub var tools = Tools()
@@ -28,6 +28,9 @@ var history = undo.History<Game>.new(max_steps: 60)
 
 // The revision of the save that the game on the table carries on from.
 var revision = @saves.value.revision_of(@saves.value.city)
+
+// Whether the latest change to the game was made in another tab.
+pub var has_caught_up = false
 
 // The buildings that the latest stroke raised.
 pub var just_raised = List<Building>()
@@ -56,18 +59,37 @@ tested claim @figure == @game.figure(@tools.bow, @tools.clamps)
 
 fn save() {
   (saved, played_from) = (SavedGame(@game), @revision)
-  _ = @saves.change(it => it.keep(saved, played_from))
-  @revision = @saves.value.revision_of(@game.city)
+  if @saves.change(it => it.keep(saved, played_from)) {
+    @revision = @saves.value.revision_of(@game.city)
+    @has_caught_up = false
+  } else {
+    catch_up()
+  }
+}
+
+fn catch_up() {
+  if @saves.value.revision_of(@game.city) <= @revision { return }
+  restore(@game.city)
+  @has_caught_up = true
+}
+
+// A stroke that's under way is dropped, along with all else that came of the game on the table.
+fn restore(city: City) {
+  @game = @saves.value.game_of(city)
+  @revision = @saves.value.revision_of(city)
+  @hand = :empty
+  @history.clear()
+  @just_raised = []
+  @has_caught_up = false
+  hints.forget()
 }
 
 pub fn visit(city: City) {
   if city == @game.city { return }
   interrupt()
   @saves.change(it => it.city = city)
-  @game = @saves.value.game_of(city)
-  @revision = @saves.value.revision_of(city)
-  @history.clear()
-  clear_table()
+  restore(city)
+  @tools = Tools()
 }
 
 pub fn move_bow(notch: Notch) {
@@ -125,14 +147,10 @@ pub fn take_back() {
 pub fn start_again() {
   interrupt()
   @history.change(edit @game, it => it = Game(it.city))
-  clear_table()
-  save()
-}
-
-fn clear_table() {
   @tools = Tools()
   @just_raised = []
   hints.forget()
+  save()
 }
 
 // A stroke that's cut short still counts, but a clamp goes back to where it came from.

@@ -69,10 +69,11 @@ test "a city that's started again is still fresh after a reload, which forgets U
   expect ledger(tab) == ["6,000", "0", "0"] and tab.is_disabled("Undo")
 }
 
-fn strokes_saved(tab: BrowserTab) -> Int {
-  text = tab.stored(:local, "saves") else panic("nothing is saved")
-  json.decode<Saves>(text).games[0].strokes
+fn saves_in(tab: BrowserTab) -> Saves {
+  json.decode<Saves>(tab.stored(:local, "saves") else panic("nothing is saved"))
 }
+
+fn strokes_saved(tab: BrowserTab) -> Int { saves_in(tab).games[0].strokes }
 
 test "Undo goes back 60 steps and no further, and Start again is one of them" {
   set_time_limit(5m)
@@ -90,20 +91,20 @@ test "Undo goes back 60 steps and no further, and Start again is one of them" {
   expect strokes_saved(tab) == 2 and tab.is_disabled("Undo")
 }
 
-test "when two tabs bow the same city at once, the stroke that ends later is the one kept" {
+test "when two tabs bow the same city at once, both go on from the stroke that ends first" {
   set_time_limit(2m)
   (halo, rose) = (open_studio(), open_studio())
   start_stroke(halo, 6)
   start_stroke(rose, 90)
   wait(2s)
   (earlier, later) = each((halo, rose), (rose, halo))
+  kept: List<Text> = if earlier == halo { ["5,350", "650", "0"] } else { ["5,998", "0", "2"] }
   earlier.pointer_up()
   later.pointer_up()
-
-  // Each tab goes on with its own sand.
   wait(250ms)
-  expect ledger(halo) == ["5,350", "650", "0"] and ledger(rose) == ["5,998", "0", "2"]
-  kept = ledger(later)
+  expect ledger(halo) == kept and ledger(rose) == kept
+  expect caption(later) == "This is the city as you left it in another tab."
+  expect earlier.is_enabled("Undo") and later.is_disabled("Undo")
   for tab in [earlier, later] {
     tab.reload()
     expect ledger(tab) == kept
@@ -125,7 +126,7 @@ fn build_elsewhere(tab: BrowserTab, is_heard: Bool) {
   var built = Game(:aubade)
   built.shake(built.figure(6, []), 120)
   built.settle()
-  var stored = json.decode<Saves>(tab.stored(:local, "saves") else panic("nothing is saved"))
+  var stored = saves_in(tab)
   stored.keep(SavedGame(built), stored.revision_of(:aubade))
   tab.store(:local, "saves", json.encode(stored), is_heard: is_heard)
 }
@@ -160,6 +161,22 @@ test "however a tab that has fallen behind comes to save, it takes up the newer 
   expect counts(tab)[0] == "raised" and (saving is :play_for_me or tab.is_disabled("Undo"))
   tab.reload()
   expect counts(tab)[0] == "raised"
+}
+
+test "a stroke and its Undo outlast another tab's change that brings no news of this city" {
+  set_time_limit(2m)
+  tab = open_studio()
+  stroke(tab, 6, 250ms)
+  start_stroke(tab, 6)
+  var stored = saves_in(tab)
+  stored.keep(SavedGame(Game(:carillon)), 0)
+  stored.city = :carillon
+  tab.store(:local, "saves", each(some(json.encode(stored)), none))
+  wait(2s)
+  tab.pointer_up()
+  expect counts(tab)[0] == "raised"
+  for _ in 0..2 { tab.click("Undo") }
+  expect caption(tab).starts_with("Press and hold")
 }
 
 test "two tabs that play different cities keep both" {

@@ -107,6 +107,7 @@ pub fn Saves.keep(edit self, saved: SavedGame, played_from: u32) -> ignorable Bo
     city == saved.city or @save_of(city) == (old self).save_of(city)
   }
 
+  if @revision_of(saved.city) > played_from { return false }
   @games.retain(other => other.city != saved.city)
   @games.push(SavedGame { ..saved, revision: played_from.saturating_add(1) })
   true

@@ -29,6 +29,13 @@ test "a game comes back as it was saved, and leaves the other cities alone" {
   expect saves.game_of(:carillon) == Game(:carillon)
 }
 
+test "a save from before there were revisions comes back, and can be played on from" {
+  text = json.encode(Saves { games: [SavedGame { ..SavedGame(played()), revision: 7 }] })
+  var saves = json.decode<Saves>(text.replace(`,"revision":7`, ""))
+  expect saves.game_of(:aubade).strokes == 2 and saves.revision_of(:aubade) == 0
+  expect saves.keep(SavedGame(Game(:aubade)), 0)
+}
+
 test "a save whose sand doesn't add up is refused" {
   var saved = SavedGame(played())
   match each(0..4) {
