@@ -88,6 +88,15 @@ test "a game comes back though all its sand is within a hair of the rim" {
   }
 }
 
+test "a rotunda that's one grain short is still one grain short when it comes back" {
+  var grains = List.filled(549, Grain { at: point(0.0, 0.0) })
+  grains.push(Grain { at: polar(0.16001, 1.0) })
+  grains.grow_by(5450, Grain { at: point(0.0, -0.4) })
+  game = Game.restored(:aubade, grains, [], 1, 1) else panic("it was refused")
+  expect game.progress()[1].lying == 549
+  expect Saves { games: [SavedGame(game)] }.game_of(:aubade).progress()[1].lying == 549
+}
+
 type Move = stroke(Notch) | clamp(Notch) | unclamp
 type Moves = List<Move> where 1 <= it.size <= 6
 type Opening = Int where 0 <= it <= 10
