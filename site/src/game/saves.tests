@@ -105,12 +105,23 @@ fn expect_to_come_back(game: Game) {
   back = Saves { games: [SavedGame(game)] }.game_of(game.city)
   expect (back.tally(), back.raised, back.ticks, back.strokes)
     == (game.tally(), game.raised, game.ticks, game.strokes)
+  expect back.progress().map(plot => plot.lying) == game.progress().map(plot => plot.lying)
   for fate in [Fate.loose, Fate.spilled] {
     restored = back.grains.filter(grain => grain.fate == fate)
     for i, grain in game.grains.filter(grain => grain.fate == fate) {
       expect (restored[i].at - grain.at).length() < 0.0005
     }
   }
+}
+
+// In millionths of a radius, so that a hundred make one step of a saved place.
+type Hair = Int where -200 <= it <= 200
+
+// An outline includes the corners, where there's least room for a rounded place.
+test "a game comes back though all its sand is on the footprints' edges" (city: City, hair: Hair) {
+  places = city.sites().flat_map(site => site.footprint.outline(margin: F64(hair) / 1e6))
+  grains = List.filled_by(city.sand, i => Grain { at: places[i % places.size] })
+  expect_to_come_back(Game.restored(city, grains, [], 1, 1) else panic("it was refused"))
 }
 
 // Part of the solution is played first, so that there are buildings on the plate.
