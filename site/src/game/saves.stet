@@ -41,10 +41,37 @@ pub fn SavedGame.new(game: Game) -> SavedGame {
 
 fn places_of(game: Game, fate: Fate) -> List<Place> {
   grains = game.grains.filter(grain => grain.fate == fate)
-  grains.map(grain => place_of(grain.at))
+  grains.map(grain => place_of(grain.at, game.city))
 }
 
-fn place_of(at: Point) -> Place { (in_steps(at.x), in_steps(at.y)) }
+// Even the corner of a footprint has a place within two steps of its tip.
+const nearby_steps = [-2.0, -1.0, 0.0, 1.0, 2.0]
+
+// Where rounding would carry a grain over an edge, it's given the nearest place on its own side.
+fn place_of(at: Point, city: City) -> Place {
+  claim result == rounded(at) or sand.is_on_plate(point_at(result)) == sand.is_on_plate(at)
+
+  if lie_alike(point_at(rounded(at)), at, city) { return rounded(at) }
+  var best = rounded(at), best_gap = 1.0
+  for east in nearby_steps {
+    for north in nearby_steps {
+      place = rounded(at + point(east, north) / steps_per_radius)
+      gap = (point_at(place) - at).length()
+      if gap < best_gap and lie_alike(point_at(place), at, city) { (best, best_gap) = (place, gap) }
+    }
+  }
+
+  best
+}
+
+fn lie_alike(a: Point, b: Point, city: City) -> Bool {
+  sand.is_on_plate(a) == sand.is_on_plate(b)
+    and city.sites().all(site => site.footprint.contains(a) == site.footprint.contains(b))
+}
+
+fn rounded(at: Point) -> Place { (in_steps(at.x), in_steps(at.y)) }
+
+fn point_at(place: Place) -> Point { point(F64(place.0), F64(place.1)) / steps_per_radius }
 
 fn in_steps(length: F64) -> i16 {
   claim if length.abs() <= 1.1 {
@@ -60,9 +87,9 @@ fn grains_at(places: [Place], fate: Fate) -> List<Grain> {
   places.map(place => grain_at(place, fate))
 }
 
-// Rounding can carry a grain just across the rim, so one on the wrong side is nudged back.
+// An older save may have a grain that was rounded just across the rim, so that is nudged back.
 fn grain_at(place: Place, fate: Fate) -> Grain {
-  at = point(F64(place.0), F64(place.1)) / steps_per_radius
+  at = point_at(place)
   match fate {
     :loose if not sand.is_on_plate(at) => Grain { at: at * 0.9997, fate }
     :spilled if sand.is_on_plate(at) => Grain { at: at * 1.0003, fate }
@@ -71,9 +98,10 @@ fn grain_at(place: Place, fate: Fate) -> Grain {
 }
 
 // So rounding is never the reason that a save is refused.
-pub proof fn saved_grain_keeps_its_side_of_the_rim(at: Point) {
-  claim if sand.is_on_plate(at) { sand.is_on_plate(grain_at(place_of(at), :loose).at) }
-  claim if not sand.is_on_plate(at) { not sand.is_on_plate(grain_at(place_of(at), :spilled).at) }
+pub proof fn saved_grain_keeps_its_side_of_the_rim(at: Point, city: City) {
+  spec place = place_of(at, city)
+  claim if sand.is_on_plate(at) { sand.is_on_plate(grain_at(place, :loose).at) }
+  claim if not sand.is_on_plate(at) { not sand.is_on_plate(grain_at(place, :spilled).at) }
 
   x = F64(in_steps(at.x)) / steps_per_radius
   y = F64(in_steps(at.y)) / steps_per_radius

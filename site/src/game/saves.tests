@@ -88,6 +88,14 @@ test "a game comes back though all its sand is within a hair of the rim" {
   }
 }
 
+test "an older save comes back though its grains were rounded across the rim" {
+  game = played()
+  var saved = SavedGame(game)
+  saved.loose[0] = (7072, 7071)
+  saved.spilled[0] = (7071, 7071)
+  expect Saves { games: [saved] }.game_of(:aubade).tally() == game.tally()
+}
+
 test "a rotunda that's one grain short is still one grain short when it comes back" {
   var grains = List.filled(549, Grain { at: point(0.0, 0.0) })
   grains.push(Grain { at: polar(0.16001, 1.0) })
