@@ -101,6 +101,15 @@ test "a second clamp changes both the blue lines and the dial" {
   }
 }
 
+test "a clamp in the middle of a stretch leaves the dial showing the figure from beside it" {
+  set_time_limit(2m)
+  tab = open_studio()
+  tab.press("c")
+  wait(250ms)
+  beside = Figure(9, Load { clamps: [6] })
+  expect places_only_on(beside, Figure(6, Load {})).all(at => is_on_medallion(tab, :halo, at))
+}
+
 fn is_pencilled(tab: BrowserTab, site: Site) -> Bool {
   outline = site.footprint.outline()
   List.filled_by(5, i => outline[i * outline.size / 5]).all(at => {
