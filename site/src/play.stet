@@ -7,6 +7,7 @@ import ./game/saves { SavedGame, Saves }
 import ./game/tools { Tools, clamp_count }
 import ./geometry { Point }
 import ./hints
+import ./plate/figure { Figure }
 import ./plate/hopping { ticks_per_second }
 import ./plate/rim { Notch }
 
@@ -55,7 +56,9 @@ pub live progress = @game.progress()
 pub live finished_cities = City.all.filter(city => @saves.value.is_finished(city))
 
 // No proof can see a live value, so the figure that's drawn is checked throughout each page test.
-tested claim @figure == @game.figure(@tools.bow, @tools.clamps)
+tested claim @figure == figure_of(@game, @tools)
+
+fn figure_of(played: Game, held: Tools) -> Figure { played.figure(held.bow, held.clamps) }
 
 fn save() {
   (saved, played_from) = (SavedGame(@game), @revision)

@@ -158,6 +158,7 @@ fn load_of(city: City, raised: [Building], clamps: [Notch]) -> Load {
 }
 
 pub fn Game.figure(self, bow: Notch, clamps: [Notch]) -> Figure {
+  proved require not clamps.has(bow)
   claim identical(result, Figure(bow, @load(clamps)))
   claim identical(result, Setup { city: @city, raised: @raised, bow, clamps }.figure())
 
@@ -173,7 +174,7 @@ pub proof fn same_bowing_gives_same_figure(
   clamps: [Notch],
   reordered: [Notch],
 ) {
-  require a.city == b.city, is_permutation(clamps, reordered)
+  require a.city == b.city, is_permutation(clamps, reordered), not clamps.has(bow)
   require every building: Building { a.raised.has(building) == b.raised.has(building) }
   claim if a.figure(bow, clamps) returns figure {
     if b.figure(bow, reordered) returns other { identical(figure, other) }
@@ -185,6 +186,7 @@ pub proof fn same_bowing_gives_same_figure(
 
 // All that a figure is made from. Unlike a game, it stays the same from one frame to the next.
 pub type Setup { city: City, raised: List<Building>, bow: Notch, clamps: List<Notch> }
+  claim not @clamps.has(@bow)
 
 pub fn Game.setup(self, tools: Tools) -> Setup {
   Setup { city: @city, raised: @raised, bow: tools.bow, clamps: tools.clamps }

@@ -13,6 +13,9 @@ const cell_size: F64 = 2.0 / F64(cells)
 pub type Figure { swings: List<F64> }
 
 pub fn Figure.new(bow: Notch, load: Load) -> Figure {
+  // A bow on a clamp moves nothing, and so has no figure.
+  proved require not load.clamps.has(bow)
+
   motion = Vibration(bow, load)
   var swings = List<F64>(), squares = 0.0, count = 0.0
   for row in 0..corners {

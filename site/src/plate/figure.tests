@@ -27,7 +27,3 @@ test "the slope is how fast the swing changes" {
   expect here.slope.x.is_near((east.swing - here.swing) / 0.0001, 1e-6)
   expect here.slope.y.is_near((north.swing - here.swing) / 0.0001, 1e-6)
 }
-
-test "bowing a clamp moves nothing" {
-  expect Figure(30, Load { clamps: [30] }).swings.all(swing => swing == 0.0)
-}

@@ -10,6 +10,11 @@ test "a clamp holds its place still, under any bowing" (bow: Notch, steps: u8) {
   expect town.any(weight => vibration.swing_at(weight.at).abs() > 1e-7)
 }
 
+test "bowing a clamp moves nothing" (notch: Notch) {
+  vibration = Vibration(30, Load { clamps: [30] })
+  expect vibration.swing_at(rim.place_of(notch) * each(0.0, 0.3, 0.7, 1.0)).abs() < 1e-12
+}
+
 test "a bare plate moves alike on both sides of the bow" (bow: Notch) {
   vibration = Vibration(bow, Load {})
   angle = rim.angle_at(F64(bow))
