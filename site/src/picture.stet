@@ -2,6 +2,7 @@
 import browser
 import ./finale
 import ./game/cities { City }
+import ./game/tools
 import ./geometry { Point, mix }
 import ./growing { growth_of }
 import ./hints
@@ -31,7 +32,13 @@ var ringing = 0.0
 
 live city = play.game.city
 live still_lines = play.figure.still_lines()
-live dial_figures = Note.all.map(note => Figure(note.middle(), play.load).still_lines())
+live dial_figures = Note.all.map(note => dial_figure(note, play.load).still_lines())
+
+// If a clamp is in the way, the figure is the one from where the bow would stop.
+fn dial_figure(note: Note, load: Load) -> Figure {
+  notch = tools.clear_notch_near(note.middle(), load.clamps) else panic("two clamps leave room")
+  Figure(notch, load)
+}
 
 pub fn pass_time(seconds: F64) {
   @clock += seconds

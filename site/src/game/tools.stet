@@ -12,7 +12,7 @@ pub fn Tools.new() -> Tools { Tools { bow: Note.halo.middle(), clamps: [] } }
 
 const nearby = [0, 1, -1, 2, -2, 3, -3, 4, -4, 5, -5]
 
-fn clear_notch_near(wanted: Notch, taken: [Notch]) -> Notch? {
+pub fn clear_notch_near(wanted: Notch, taken: [Notch]) -> Notch? {
   claim if result is some(notch) { rim.is_clear(notch, taken) }
   claim if rim.is_clear(wanted, taken) { result == wanted }
 

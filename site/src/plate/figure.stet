@@ -31,7 +31,7 @@ pub fn Figure.new(bow: Notch, load: Load) -> Figure {
   }
 
   size = (squares / count).sqrt()
-  Figure { swings: swings.map(swing => if size > 1e-12 { swing / size } else { 0.0 }) }
+  Figure { swings: swings.map(swing => swing / size) }
 }
 
 fn corner(column: Int, row: Int) -> Point { point(F64(column), F64(row)) * cell_size - 1.0 }
