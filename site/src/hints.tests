@@ -26,6 +26,17 @@ test "doing what a hint says raises the building that it names" {
   expect tab.texts(css(".raised .name")) == ["Rotunda"]
 }
 
+test "a tap on a green mark doesn't count as the stroke that the hint asked for" {
+  set_time_limit(2m)
+  tab = open_studio()
+  tab.click("Hint")
+  wait(500ms)
+  expect is_marked(tab, 62) and is_marked(tab, 42)
+  stroke(tab, 62, 250ms)
+  wait(250ms)
+  expect not caption(tab).contains("green mark") and not is_marked(tab, 42)
+}
+
 test "a hint that needs a clamp sets it" {
   set_time_limit(2m)
 
