@@ -56,10 +56,6 @@ pub fn forget() {
 }
 
 // The rest of the advice only holds if it was followed, and if no building has changed the plate.
-pub fn stroke_ended(notch: Notch, has_raised: Bool) {
-  var rest = @advice.take() else return
-  advised = rest.notches.remove(0)
-  if rim.gap(advised, notch) <= 1 and not has_raised and not rest.notches.is_empty() {
-    @advice = rest
-  }
+pub fn stroke_ended(path: [Notch], has_raised: Bool) {
+  @advice = if has_raised { none } else { @advice?.after(path) }
 }

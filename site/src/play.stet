@@ -36,6 +36,9 @@ pub var has_caught_up = false
 // The buildings that the latest stroke raised.
 pub var just_raised = List<Building>()
 
+// Where the bow has been at each tick of this stroke.
+var path = List<Notch>()
+
 // The part of a tick that's left over from the last frame.
 var ticks_owed = 0.0
 var last_tick: Int? = none
@@ -122,6 +125,7 @@ pub fn place_clamps(notches: [Notch]) {
 pub fn lower_bow(for_ticks: Size? = none) {
   if @hand is not :empty or @game.is_finished() { return }
   @hand = :bowing(Frozen.of(@game))
+  @path = []
   @ticks_owed = 0.0
   @last_tick = for_ticks.map(ticks => @game.ticks + ticks)
 }
@@ -131,7 +135,7 @@ pub fn let_go() {
   if @hand is :bowing(before) and before.ticks != @game.ticks {
     @history.record(before.value)
     @just_raised = @game.settle()
-    hints.stroke_ended(@tools.bow, not @just_raised.is_empty())
+    hints.stroke_ended(@path, not @just_raised.is_empty())
     save()
   }
 
@@ -198,5 +202,6 @@ pub fn pass_time(seconds: F64) {
   ticks = @ticks_owed.round().to_int_clamped(0, most)
   @ticks_owed -= F64(ticks)
   @game.bow(@tools, @bowing, ticks)
+  @path.grow_by(ticks, @tools.bow)
   if @last_tick == @game.ticks { let_go() }
 }

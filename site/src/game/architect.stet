@@ -21,6 +21,29 @@ const surely_full = 1.1
 // Set the clamps, and then bow at each notch in turn for `stroke_ticks`.
 pub data Advice { clamps: List<Notch>, notches: List<Notch>, toward: Building }
 
+// What's left to do after a stroke. `path` is where the bow was at each of its ticks.
+pub fn Advice.after(self, path: [Notch]) -> Advice? {
+  spec on_mark = path.count(notch => @notches.first() is some(mark) and rim.gap(notch, mark) <= 1)
+
+  // The rest was only rehearsed for sand that has had about a second of the first mark's figure.
+  claim if result is some(rest) {
+    stroke_ticks / 2 <= path.size <= stroke_ticks * 2
+      and on_mark > path.size / 2
+      and not rest.notches.is_empty()
+      and rest.notches == @notches[1..]
+      and rest.clamps == @clamps
+      and rest.toward == @toward
+  }
+
+  claim if @notches.size > 1 and path.size == stroke_ticks and on_mark == path.size {
+    result is not none
+  }
+
+  if @notches.size < 2 { return none }
+  if rim.gap(try path.last(), @notches[0]) > 1 { return none }
+  Advice { ..self, notches: @notches[1..] }
+}
+
 data Rehearsal { advice: Advice, pinch: List<Grain>, fullness: F64 = 0.0, merit: F64 = 0.0 }
 
 // What stays the same through every rehearsal.
