@@ -40,7 +40,8 @@ pub fn Advice.after(self, path: [Notch]) -> Advice? {
   }
 
   if @notches.size < 2 { return none }
-  if rim.gap(try path.last(), @notches[0]) > 1 { return none }
+  if not (stroke_ticks / 2 <= path.size <= stroke_ticks * 2) { return none }
+  if path.count(notch => rim.gap(notch, @notches[0]) <= 1) <= path.size / 2 { return none }
   Advice { ..self, notches: @notches[1..] }
 }
 
