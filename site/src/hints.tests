@@ -92,3 +92,24 @@ test "the architect finishes Aubade, and a pointer that passes by doesn't jog th
   wait(32s)
   expect ledger(tab) == ["3,797", "2,060", "143"]
 }
+
+test "the architect stops, and says why, rather than spill the last of the spare sand" {
+  set_time_limit(2m)
+
+  // Aubade needs 2,060 grains. Ten more are left, and they're all at the brink.
+  brink = SavedGame {
+    ..SavedGame(Game(:aubade)),
+    loose: List.filled(2070, (i16(9999), i16(0))),
+    spilled: List.filled(3930, (i16(0), i16(10010))),
+  }
+
+  tab = open_studio()
+  load_save(tab, brink)
+  tab.click(each("Play for me", "Hint"))
+  wait(3s)
+  expect tab.texts(css(".spare")) == ["10 to spare"]
+  expect caption(tab).starts_with("The architect’s best idea would spill too much")
+  expect tab.attribute("Play for me", "aria-pressed") == "false"
+  tab.click("Carillon")
+  expect caption(tab).starts_with("Press and hold")
+}
