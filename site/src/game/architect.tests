@@ -1,3 +1,4 @@
+import ../geometry { point, polar }
 import ../helpers
 import ./cities { City }
 
@@ -40,6 +41,19 @@ test "the architect can finish a city that someone else has muddled" {
 
   finish(edit game, clamps)
   expect game.is_finished()
+}
+
+// A few strays at the brink are seldom in the pinch that's rehearsed.
+test "no advice loses a city, however little is to spare" {
+  set_time_limit(5m)
+  (city, spare, strays) = (each(City.all), each(0, 3, 10, 30), each(0, 10, 40))
+  var grains = sand.poured(city.sites().sum(site => site.building.grains) + spare)
+  for number in 0..strays { grains[number].at = polar(0.999, F64(number)) }
+  grains.grow_by(city.sand - grains.size, Grain { at: point(1.01, 0.0), fate: :spilled })
+  var game = Game.restored(city, grains, [], 1, 1) else panic("it was refused")
+  advice = advise(game, []) else return
+  follow(edit game, advice)
+  expect game.spare() >= 0 and not advice.notches.is_empty()
 }
 
 test "each city has a written solution, which doesn't depend on the architect" {
