@@ -41,6 +41,10 @@ fn between_strokes() -> Text {
 
   if hints.is_thinking { return "The architect is thinking…" }
   if hints.advice is some(advice) { return spoken(advice) }
+  if hints.is_stumped {
+    return "The architect’s best idea would spill too much. Try short strokes by hand."
+  }
+
   if play.has_caught_up { return "This is the city as you left it in another tab." }
   if not play.just_raised.is_empty() {
     return "You’ve raised {listed(play.just_raised)}. The weight bends every figure."

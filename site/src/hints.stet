@@ -7,6 +7,7 @@ import ./play
 // The strokes that are still to be made.
 pub var advice: Advice? = none
 pub var is_thinking = false
+pub var is_stumped = false
 
 pub action ask() {
   skip if running
@@ -20,6 +21,9 @@ pub action play_on() {
 
   ask.stop()
   play.let_go()
+
+  // Strokes made by hand leave the sand a little off from what was rehearsed.
+  @advice = none
   loop {
     if @advice is none { await think() }
     notch = @advice?.notches.first() else return
@@ -39,6 +43,7 @@ fn think() {
   answer = await worker.run(() => architect.advise(game, clamps))
   @advice = answer else architect.advise(game, clamps)
   @is_thinking = false
+  @is_stumped = @advice is none
   if @advice is some(advice) { play.place_clamps(advice.clamps) }
 }
 
@@ -53,9 +58,11 @@ pub fn stand_back() {
 pub fn forget() {
   stand_back()
   @advice = none
+  @is_stumped = false
 }
 
 // The rest of the advice only holds if it was followed, and if no building has changed the plate.
 pub fn stroke_ended(path: [Notch], has_raised: Bool) {
   @advice = if has_raised { none } else { @advice?.after(path) }
+  @is_stumped = false
 }

@@ -50,9 +50,28 @@ data Rehearsal { advice: Advice, pinch: List<Grain>, fullness: F64 = 0.0, merit:
 // What stays the same through every rehearsal.
 data Studio { sites: List<Site>, walls: List<Footprint>, loose: F64, spare: F64, tick: Int }
 
-// Returns none if the city is finished, or no longer can be.
+// Returns none if the city is finished or no longer can be, or if the best idea would lose it.
 pub fn advise(game: Game, clamps: [Notch]) -> Advice? {
   if game.is_finished() or game.spare() < 0 { return none }
+  var advice = best_idea(game, clamps)
+  advice.notches.truncate(safe_strokes(game, advice))
+  if advice.notches.is_empty() { none } else { advice }
+}
+
+// A pinch can miss a small spill, so this plays the advice with all the sand. It stops at a
+// building that rises, since that changes the plate.
+fn safe_strokes(take game: Game, advice: Advice) -> Size {
+  for made, notch in advice.notches {
+    if advice.clamps.has(notch) { panic("the architect only rehearses clear of the clamps") }
+    game.shake(game.figure(notch, advice.clamps), stroke_ticks)
+    if game.spare() < 0 { return made }
+    if not game.settle().is_empty() { return made + 1 }
+  }
+
+  advice.notches.size
+}
+
+fn best_idea(game: Game, clamps: [Notch]) -> Advice {
   as_it_is = best_rehearsal(game, clamps)
   if as_it_is.fullness >= surely_full { return as_it_is.advice }
 
