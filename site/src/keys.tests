@@ -1,5 +1,5 @@
 import test_tabs { css, wait }
-import ./helpers { counts, ledger, open_studio, plate }
+import ./helpers { counts, ledger, open_studio, plate, stroke }
 
 with test_tabs
 
@@ -12,6 +12,16 @@ test "the arrows move the bow, C and X work the clamps, and Space bows" {
   wait(2s)
   tab.key_up("space")
   expect ledger(tab) == ["5,350", "650", "0"]
+}
+
+test "holding the Undo key takes back one stroke" {
+  tab = open_studio()
+  stroke(tab, 6, 2s)
+  stroke(tab, 40, 250ms)
+  tab.key_down("ctrl")
+  tab.key_down("z")
+  tab.key_repeat("z")
+  expect counts(tab)[0] == "raised" and tab.is_enabled("Undo")
 }
 
 test "undoing in the middle of a stroke ends it, though Space is still held" {
