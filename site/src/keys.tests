@@ -1,4 +1,4 @@
-import test_tabs { css, wait }
+import test_tabs { BrowserTab, css, wait }
 import ./helpers { counts, ledger, open_studio, plate, stroke }
 
 with test_tabs
@@ -22,6 +22,24 @@ test "holding the Undo key takes back one stroke" {
   tab.key_down("z")
   tab.key_repeat("z")
   expect counts(tab)[0] == "raised" and tab.is_enabled("Undo")
+}
+
+fn all_that_shows(tab: BrowserTab) -> (Text, Text, Text?) {
+  (tab.screen(), tab.name_of(plate()), tab.attribute("From above", "aria-pressed"))
+}
+
+test "a key that's held goes on moving the bow, but does anything else just once" {
+  set_time_limit(5m)
+  command = each(commands)
+  tab = open_studio()
+  tab.resize(360, 640)
+  for notch in [40, 6] { stroke(tab, notch, 250ms) }
+  held = command.keys.replace("mod", "ctrl").split('+').list().map(key => "{key}")
+  for key in held { tab.key_down(key) }
+  wait(500ms)
+  pressed_once = all_that_shows(tab)
+  for _ in 0..7 { tab.key_repeat(held[held.size - 1]) }
+  expect (all_that_shows(tab) != pressed_once) == (command.id is :step(_))
 }
 
 test "undoing in the middle of a stroke ends it, though Space is still held" {
