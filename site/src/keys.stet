@@ -31,6 +31,7 @@ pub fn press(event: KeyEvent, is_on_table: Bool) {
     hints.stand_back()
     play.lower_bow()
   } else if @listener.press(event, commands) is some(action) {
+    if event.repeat and action is not :step(_) { return }
     run(action)
     Window.focus("plate")
   }
