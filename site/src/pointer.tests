@@ -1,7 +1,7 @@
 import test_tabs { BrowserTab, wait }
 import ./game/game { Game }
 import ./geometry { lifted }
-import ./helpers { counts, is_clamp_drawn, open_studio, pixel_of, plate, point_to, stroke }
+import ./helpers { caption, counts, is_clamp_drawn, open_studio, pixel_of, plate, point_to, stroke }
 
 with test_tabs
 
@@ -91,4 +91,12 @@ test "the bow slides along the rim in one stroke, even if the pointer strays inw
   var game = Game(:aubade)
   for notch in [14, 40] { game.shake(game.figure(notch, []), 30) }
   expect counts(tab)[1] == "{game.progress()[1].lying} of 550"
+}
+
+test "a click on a clamp doesn't lift the bow while Space is held" {
+  tab = open_studio()
+  tab.key_down("space")
+  wait(250ms)
+  drag(tab, clamps.resting_places[0], clamps.resting_places[0])
+  expect caption(tab).starts_with("The Halo, at")
 }
