@@ -100,3 +100,64 @@ test "a click on a clamp doesn't lift the bow while Space is held" {
   drag(tab, clamps.resting_places[0], clamps.resting_places[0])
   expect caption(tab).starts_with("The Halo, at")
 }
+
+type Control = space | on_rim | on_clamp | play_for_me
+
+fn hold(tab: BrowserTab, control: Control) {
+  match control {
+    :space => tab.key_down("space")
+    :on_rim => helpers.start_stroke(tab, 6)
+    :on_clamp => {
+      point_to(tab, clamps.resting_places[0])
+      tab.pointer_down()
+    }
+    :play_for_me => {
+      tab.press_in("Play for me", "enter")
+      tab.focus(plate())
+      wait(750ms)
+    }
+  }
+}
+
+fn let_go_of(tab: BrowserTab, control: Control) {
+  match control {
+    :space => tab.key_up("space")
+    :on_rim | :on_clamp => tab.pointer_up()
+    :play_for_me => tab.press_in("Play for me", "enter")
+  }
+}
+
+fn is_sand_moving(tab: BrowserTab) -> Bool {
+  earlier = counts(tab)
+  wait(250ms)
+  counts(tab) != earlier
+}
+
+test "a stroke ends when the control that began it lets go, and not when another does" {
+  set_time_limit(5m)
+  (bower, other) = each(
+    (Control.space, Control.on_rim),
+    (Control.space, Control.on_clamp),
+    (Control.on_rim, Control.space),
+    (Control.play_for_me, Control.space),
+    (Control.play_for_me, Control.on_rim),
+  )
+
+  tab = open_studio()
+  tab.resize(360, 640)
+
+  // A press takes the bow from the architect, so there the other control can only come first.
+  if bower == :play_for_me or each(true, false) {
+    hold(tab, other)
+    tab.press("ctrl+z")
+    hold(tab, bower)
+  } else {
+    hold(tab, bower)
+    hold(tab, other)
+  }
+
+  let_go_of(tab, other)
+  expect is_sand_moving(tab)
+  let_go_of(tab, bower)
+  expect not is_sand_moving(tab)
+}
