@@ -29,7 +29,7 @@ pub action play_on() {
     notch = @advice?.notches.first() else return
     play.move_bow(notch)
     await sleep(700ms)
-    play.lower_bow(for_ticks: architect.stroke_ticks)
+    play.lower_bow(:architect, for_ticks: architect.stroke_ticks)
     await until not play.is_bowing
     await sleep(if play.just_raised.is_empty() { 200ms } else { 2s })
   }

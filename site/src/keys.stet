@@ -20,16 +20,14 @@ pub const commands: List<Command<Action>> = [
 ]
 
 var listener = shortcuts.Listener()
-var is_space_down = false
 
 // `is_on_table` is false when a button has the focus, since Space has to press that.
 pub fn press(event: KeyEvent, is_on_table: Bool) {
   if event.key == " " and is_on_table {
     event.prevent_default()
     if event.repeat { return }
-    @is_space_down = true
     hints.stand_back()
-    play.lower_bow()
+    play.lower_bow(:key)
   } else if @listener.press(event, commands) is some(action) {
     if event.repeat and action is not :step(_) { return }
     run(action)
@@ -38,9 +36,7 @@ pub fn press(event: KeyEvent, is_on_table: Bool) {
 }
 
 pub fn release(event: KeyEvent) {
-  if event.key != " " or not @is_space_down { return }
-  @is_space_down = false
-  if play.is_bowing { play.let_go() }
+  if event.key == " " { play.release(:key) }
 }
 
 fn run(action: Action) {

@@ -14,10 +14,12 @@ import ./plate/rim { Notch }
 // A clamp grips the rim once it's carried this close.
 const gripping_range = 0.25
 
+pub type Holder = key | pointer | architect
+
 // `before` is the tools as they were when a clamp was picked up, and `without` lacks that clamp.
 type Hand =
   | empty
-  | bowing(before: Frozen<Game>)
+  | bowing(before: Frozen<Game>, holder: Holder)
   | carrying(at: Point, before: Tools, without: Tools)
 
 live saves = storage.slot("saves", Saves {}, on.outside_change: catch_up())
@@ -43,7 +45,7 @@ var path = List<Notch>()
 var ticks_owed = 0.0
 var last_tick: Int? = none
 
-pub live is_bowing = @hand is :bowing(_)
+pub live is_bowing = @hand is :bowing(_, _)
 pub live is_carrying = @hand is :carrying(_, _, _)
 pub live can_undo = @history.can_undo()
 pub live is_finished = @game.is_finished()
@@ -122,17 +124,25 @@ pub fn place_clamps(notches: [Notch]) {
 }
 
 // With `for_ticks`, the bow lifts by itself after exactly that long.
-pub fn lower_bow(for_ticks: Size? = none) {
+pub fn lower_bow(holder: Holder, for_ticks: Size? = none) {
   if @hand is not :empty or @game.is_finished() { return }
-  @hand = :bowing(Frozen.of(@game))
+  @hand = :bowing(Frozen.of(@game), holder)
   @path = []
   @ticks_owed = 0.0
   @last_tick = for_ticks.map(ticks => @game.ticks + ticks)
 }
 
+pub fn release(released: Holder) {
+  match @hand {
+    :empty => {}
+    :bowing(_, holder) => if holder == released { let_go() }
+    :carrying(_, _, _) => if released == :pointer { let_go() }
+  }
+}
+
 // Lifts the bow, or puts down the clamp that's being carried.
 pub fn let_go() {
-  if @hand is :bowing(before) and before.ticks != @game.ticks {
+  if @hand is :bowing(before, _) and before.ticks != @game.ticks {
     @history.record(before.value)
     @just_raised = @game.settle()
     hints.stroke_ended(@path, not @just_raised.is_empty())

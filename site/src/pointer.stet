@@ -64,9 +64,10 @@ pub fn press(event: PointerEvent) {
   at = place_of(event) else return
   hints.stand_back()
   move(event)
+  if play.is_bowing { return }
   match @target {
     :nothing => return
-    :bow => play.lower_bow()
+    :bow => play.lower_bow(:pointer)
     :clamp(notch) => play.pick_up_clamp(at, notch)
     :spare_clamp(place) => {
       @lone_place = if place == clamps.resting_places[0] { 1 } else { 0 }
@@ -92,7 +93,7 @@ pub fn move(event: PointerEvent) {
 pub fn release(event: PointerEvent) {
   if @pressed_id != event.id { return }
   @pressed_id = none
-  play.let_go()
+  play.release(:pointer)
 }
 
 pub fn cancel(event: PointerEvent) {
