@@ -221,3 +221,17 @@ test "the page says so as soon as there's too little sand left" {
   tab.click("Undo")
   expect tab.texts(css(".spare")) == ["0 to spare"]
 }
+
+test "a lost city doesn't offer an Undo that has been forgotten" {
+  lost = SavedGame {
+    ..SavedGame(Game(:aubade)),
+    loose: [],
+    spilled: List.filled(6000, (i16(0), i16(10010))),
+    ticks: 60,
+  }
+
+  tab = open_studio()
+  load_save(tab, lost)
+  expect tab.is_disabled("Undo") and tab.is_enabled("Start again")
+  expect caption(tab) == "Too much sand has spilled to finish this city. Start again."
+}
