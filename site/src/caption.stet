@@ -23,6 +23,9 @@ live words = if play.spare < 0 {
   between_strokes()
 }
 
+// The player is never sent to Undo while it's disabled.
+tested claim play.can_undo or not @words.lower_ascii().contains("undo")
+
 fn while_bowing() -> Text {
   if @ready.is_empty() and hints.advice is some(advice) { return spoken(advice) }
   if @ready.is_empty() {
