@@ -14,7 +14,7 @@ pub view Caption() {
 live ready = play.progress.filter(plot => plot.has_enough()).map(plot => plot.site.building)
 
 live words = if play.spare < 0 {
-  "Too much sand has spilled to finish this city. Undo, or start again."
+  "Too much sand has spilled to finish this city. {way_back()}"
 } else if hints.play_on.running and not play.is_finished {
   "The architect has the bow. Press the rim to take it back."
 } else if play.is_bowing {
@@ -25,6 +25,11 @@ live words = if play.spare < 0 {
 
 // The player is never sent to Undo while it's disabled.
 tested claim play.can_undo or not @words.lower_ascii().contains("undo")
+
+fn way_back() -> Str {
+  if play.is_bowing { return "Lift the bow." }
+  if play.can_undo { "Undo, or start again." } else { "Start again." }
+}
 
 fn while_bowing() -> Text {
   if @ready.is_empty() and hints.advice is some(advice) { return spoken(advice) }

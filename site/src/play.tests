@@ -214,10 +214,13 @@ test "the page says so as soon as there's too little sand left" {
   tab = open_studio()
   load_save(tab, brink)
   expect tab.texts(css(".spare")) == ["0 to spare"] and not caption(tab).starts_with("Too much")
-  stroke(tab, 18, 500ms)
+  start_stroke(tab, 18)
+  wait(500ms)
+  expect caption(tab) == "Too much sand has spilled to finish this city. Lift the bow."
+  tab.pointer_up()
   loose = ledger(tab)[0].replace(",", "").to_int() else panic("it isn't a number")
   expect tab.texts(css(".spare")) == ["{(2060 - loose).with_commas()} too few to finish"]
-  expect caption(tab).starts_with("Too much sand has spilled")
+  expect caption(tab) == "Too much sand has spilled to finish this city. Undo, or start again."
   tab.click("Undo")
   expect tab.texts(css(".spare")) == ["0 to spare"]
 }
