@@ -224,6 +224,7 @@ pub fn Game.bow(edit self, tools: Tools, bowing: Bowing, ticks: Size) {
 pub fn Game.shake(edit self, figure: Figure, ticks: Size) {
   claim @city == old @city and @raised == old @raised and @ticks == old @ticks + ticks
   claim before sand.shake(_, used, _, _) { identical(used, figure) }
+  claim sand.shake.calls.size == ticks
   claim every i, grain in old @grains { grain.fate == :loose or identical(@grains[i], grain) }
 
   walls = @walls()

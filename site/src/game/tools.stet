@@ -7,6 +7,8 @@ pub type Tools { pub readonly bow: Notch, pub readonly clamps: List<Notch> }
   claim @clamps.size <= clamp_count
   // A bow on a clamp would move nothing, so it's never left on one.
   claim rim.is_clear(@bow, @clamps) and not @clamps.has(@bow)
+  // Nor is one clamp ever on the other.
+  claim if @clamps.size == 2 { @clamps[0] != @clamps[1] }
 
 pub fn Tools.new() -> Tools { Tools { bow: Note.halo.middle(), clamps: [] } }
 
@@ -20,7 +22,12 @@ pub fn clear_notch_near(wanted: Notch, taken: [Notch]) -> Notch? {
 }
 
 // The bow stops beside a clamp that's in its way.
-pub fn Tools.move_bow(edit self, notch: Notch) { @bow = clear_notch_near(notch, @clamps) else @bow }
+pub fn Tools.move_bow(edit self, notch: Notch) {
+  claim @clamps == old @clamps
+  claim if rim.is_clear(notch, @clamps) { @bow == notch }
+
+  @bow = clear_notch_near(notch, @clamps) else @bow
+}
 
 // This goes on past any clamp that's in the way.
 pub fn Tools.step_bow(edit self, steps: Int) {
