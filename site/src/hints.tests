@@ -83,6 +83,15 @@ test "the architect stops playing when asked, even in the middle of a stroke" {
   expect counts(tab) == resting and tab.attribute("Play for me", "aria-pressed") == "false"
 }
 
+test "pressing the rim takes the bow back from the architect" {
+  set_time_limit(2m)
+  tab = open_studio()
+  tab.click("Play for me")
+  wait(1250ms)
+  stroke(tab, 6, 2s)
+  expect counts(tab)[0] == "raised" and tab.attribute("Play for me", "aria-pressed") == "false"
+}
+
 test "the architect finishes Aubade, and a pointer that passes by doesn't jog the bow" {
   set_time_limit(3m)
   tab = open_studio()

@@ -15,6 +15,15 @@ test "each city keeps its own sand, even after a reload" {
   expect ledger(tab) == ["5,350", "650", "0"] and counts(tab)[0] == "raised"
 }
 
+test "a reload in the middle of a stroke keeps that stroke" {
+  set_time_limit(2m)
+  tab = open_studio()
+  start_stroke(tab, 6)
+  wait(2s)
+  tab.reload()
+  expect ledger(tab) == ["5,350", "650", "0"]
+}
+
 test "a save that can't be read gives a fresh plate" {
   tab = open_blank_tab()
   tab.store(:local, "saves", `{"city": 7`)
