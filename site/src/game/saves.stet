@@ -122,7 +122,7 @@ pub fn Saves.revision_of(self, city: City) -> u32 { @save_of(city)?.revision els
 
 // `played_from` is the revision of the save that this game carries on from.
 pub fn Saves.keep(edit self, saved: SavedGame, played_from: u32) -> ignorable Bool {
-  // A save is never replaced by a game that was played without it, and is by any other.
+  // A save is never replaced by a game that was played without it. No other game is refused.
   claim result == ((old self).revision_of(saved.city) <= played_from)
   claim if result {
     @save_of(saved.city) == SavedGame { ..saved, revision: played_from.saturating_add(1) }

@@ -8,7 +8,7 @@ pub type Tools { pub readonly bow: Notch, pub readonly clamps: List<Notch> }
   // A bow on a clamp would move nothing, so it's never left on one.
   claim rim.is_clear(@bow, @clamps) and not @clamps.has(@bow)
   // Nor is one clamp ever on the other.
-  claim if @clamps.size == 2 { @clamps[0] != @clamps[1] }
+  claim @clamps.all_distinct(notch => notch)
 
 pub fn Tools.new() -> Tools { Tools { bow: Note.halo.middle(), clamps: [] } }
 
