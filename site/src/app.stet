@@ -1,8 +1,10 @@
+import widgets/dialog
 import ./caption { Caption }
 import ./finale { Plaque }
 import ./game/architect
 import ./game/game { Game }
 import ./game/sand
+import ./game/saves { Saves }
 import ./keys
 import ./panel
 import ./play
@@ -11,6 +13,12 @@ import ./stage { Stage }
 // Nothing shakes the sand without going through Game.bow, which holds it to the game's own figure.
 // The architect only rehearses, on a copy.
 claim never uses sand.shake except [Game.bow, architect.advise]
+
+// No plate is cleared of a building without a yes, and nothing else pours fresh sand, apart from
+// opening a city.
+claim before play.clear_plate(cleared) { cleared.raised.is_empty() or dialog.confirm returned true }
+
+claim never uses Game.new except [play.clear_plate, Saves.game_of]
 
 view Page() {
   <main

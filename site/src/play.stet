@@ -163,6 +163,12 @@ pub fn take_back() {
 
 pub fn start_again() {
   interrupt()
+  clear_plate(copy @game)
+}
+
+// `agreed` is the city as it stood when the player chose to clear it.
+fn clear_plate(agreed: Game) {
+  if agreed != @game { panic("the city has changed since the player was asked") }
   @history.change(edit @game, it => it = Game(it.city))
   @tools = Tools()
   @just_raised = []
