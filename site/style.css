@@ -166,10 +166,12 @@ aside section h2 {
   pointer-events: none;
 }
 
-dialog.help { width: min(36rem, 100vw - 24px); background: var(--paper); color: var(--ink) }
+dialog { background: var(--paper); color: var(--ink) }
+dialog h2 { font: italic 400 1.7rem/1.1 var(--serif) }
+dialog p { color: var(--ink); font: 1.02rem/1.4 var(--serif) }
+dialog.help { width: min(36rem, 100vw - 24px) }
 .help header { display: flex; align-items: center; justify-content: space-between }
-.help h2 { margin: 0; font: italic 400 1.7rem/1.1 var(--serif) }
-.help p { color: var(--ink); font: 1.02rem/1.4 var(--serif) }
+.help h2 { margin: 0 }
 
 .plaque {
   position: absolute;

@@ -38,5 +38,6 @@ view Page() {
       <Caption/>
       if play.is_finished { <Plaque/> }
     </section>
+    <dialog.ConfirmDialog/>
   </main>
 }

@@ -1,6 +1,7 @@
 // The game that's on the table, and what the player can do to it.
 import storage
 import extra/undo
+import widgets/dialog
 import ./game/cities { Building, City }
 import ./game/game { Bowing, Game }
 import ./game/saves { SavedGame, Saves }
@@ -90,6 +91,7 @@ fn restore(city: City) {
   @just_raised = []
   @has_caught_up = false
   hints.forget()
+  start_again.stop()
 }
 
 pub fn visit(city: City) {
@@ -161,9 +163,21 @@ pub fn take_back() {
   save()
 }
 
-pub fn start_again() {
+pub action start_again() {
+  skip if running
+
   interrupt()
-  clear_plate(copy @game)
+  shown = copy @game
+  is_agreed = shown.raised.is_empty()
+    or await dialog.confirm(
+      "Start {shown.city.title} again?",
+      detail: "{shown.raised.size.with_noun("building", "buildings")} will come down.",
+      accept: "Clear the plate",
+      decline: "Keep it",
+      is_destructive: true,
+    )
+
+  if is_agreed { clear_plate(shown) }
 }
 
 // `agreed` is the city as it stood when the player chose to clear it.

@@ -61,7 +61,7 @@ test "a click that's too quick to move the sand isn't a stroke" {
 test "starting again can be undone, but Undo doesn't reach into another city" {
   tab = open_studio()
   stroke(tab, 6, 2s)
-  tab.click("Start again")
+  for button in ["Start again", "Clear the plate"] { tab.click(button) }
   expect ledger(tab) == ["6,000", "0", "0"]
   tab.click("Undo")
   expect ledger(tab) == ["5,350", "650", "0"]
@@ -72,7 +72,7 @@ test "starting again can be undone, but Undo doesn't reach into another city" {
 test "a city that's started again is still fresh after a reload, which forgets Undo" {
   tab = open_studio()
   stroke(tab, 6, 2s)
-  tab.click("Start again")
+  for button in ["Start again", "Clear the plate"] { tab.click(button) }
   expect tab.is_enabled("Undo")
   tab.reload()
   expect ledger(tab) == ["6,000", "0", "0"] and tab.is_disabled("Undo")
@@ -95,7 +95,7 @@ test "Undo goes back 60 steps and no further, and Start again is one of them" {
   }
 
   expect strokes_saved(tab) == 61
-  tab.click("Start again")
+  for button in ["Start again", "Clear the plate"] { tab.click(button) }
   for _ in 0..60 { tab.press("ctrl+z") }
   expect strokes_saved(tab) == 2 and tab.is_disabled("Undo")
 }
@@ -170,6 +170,15 @@ test "however a tab that has fallen behind comes to save, it takes up the newer 
   expect counts(tab)[0] == "raised" and (saving is :play_for_me or tab.is_disabled("Undo"))
   tab.reload()
   expect counts(tab)[0] == "raised"
+}
+
+test "a yes clears nothing if another tab has changed the city, though this one hasn't heard" {
+  tab = open_studio()
+  stroke(tab, 6, 2s)
+  tab.click("Start again")
+  build_elsewhere(tab, false)
+  tab.click("Clear the plate")
+  expect counts(tab)[0] == "raised" and saves_in(tab).games[0].raised == [:colonnade]
 }
 
 test "a stroke and its Undo outlast another tab's change that brings no news of this city" {
