@@ -43,6 +43,17 @@ pub fn stroke(tab: BrowserTab, notch: Notch, time: Duration) {
   tab.pointer_up()
 }
 
+pub fn drag(tab: BrowserTab, from: Point, to: Point) {
+  point_to(tab, from)
+  tab.pointer_down()
+  point_to(tab, to)
+  tab.pointer_up()
+}
+
+pub fn has_clamps(tab: BrowserTab, words: Str) -> Bool {
+  tab.name_of(plate()).ends_with(" {words} set")
+}
+
 // The color of whatever stands or lies at a point. Bare ground is transparent.
 pub fn color_at(tab: BrowserTab, at: Point3) -> TestColor {
   pixel = pixel_of(tab, at)

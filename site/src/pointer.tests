@@ -1,20 +1,9 @@
 import test_tabs { BrowserTab, wait }
 import ./game/game { Game }
 import ./geometry { lifted }
-import ./helpers { caption, counts, is_clamp_drawn, open_studio, pixel_of, plate, point_to, stroke }
+import ./helpers { caption, counts, drag, has_clamps, is_clamp_drawn, open_studio, pixel_of, plate, point_to, stroke }
 
 with test_tabs
-
-fn drag(tab: BrowserTab, from: Point, to: Point) {
-  point_to(tab, from)
-  tab.pointer_down()
-  point_to(tab, to)
-  tab.pointer_up()
-}
-
-fn has_clamps(tab: BrowserTab, words: Str) -> Bool {
-  tab.name_of(plate()).ends_with(" {words} set")
-}
 
 test "a clamp that's dragged to the rim is drawn there, and changes the figure" {
   tab = open_studio()
