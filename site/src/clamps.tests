@@ -49,3 +49,83 @@ test "each city keeps its own clamps, though no stroke was made" {
   tab.reload()
   expect_clamps(tab, [])
 }
+
+type Step = stroke | stroke_that_clamps | stroke_that_unclamps | start_again
+
+test "Undo brings back the clamps from before any step, whatever became of them since" {
+  set_time_limit(5m)
+  (step, before) = (each(Step.all), each(List<Notch>(), [25, 100]))
+  tab = open_studio()
+  tab.resize(700, 500)
+  stroke(tab, 40, 250ms)
+  set_clamps(tab, before)
+  lying = counts(tab)
+  if step == :start_again {
+    tab.click("Start again")
+  } else {
+    helpers.start_stroke(tab, 70)
+    wait(250ms)
+    if step == :stroke_that_clamps { tab.press("c") }
+    if step == :stroke_that_unclamps { tab.press("x") }
+    tab.pointer_up()
+  }
+
+  for key in ["x", "c", "ctrl+z"] { tab.press(key) }
+  expect_clamps(tab, before)
+  expect counts(tab) == lying
+
+  // No move of a clamp was a step, so just the first stroke is left.
+  tab.click("Undo")
+  expect_clamps(tab, [])
+  expect tab.is_disabled("Undo")
+}
+
+// Each way to change the clamps, with those that it leaves if there was one at notch 25.
+table Change       | leaves: List<Notch> {
+  drag_on          | [25, 100]
+  drag_along       | [100]
+  drag_off         | []
+  key_on           | [25, 6]
+  key_off          | []
+  key_while_bowing | [25, 6]
+  undo             | []
+  start_again      | []
+}
+
+fn make(tab: BrowserTab, change: Change) {
+  match change {
+    :drag_on => drag(tab, resting_places[1], rim.place_of(100))
+    :drag_along => drag(tab, rim.place_of(25), rim.place_of(100))
+    :drag_off => take_off(tab, 25)
+    :key_on => tab.press("c")
+    :key_off => tab.press("x")
+    :key_while_bowing => {
+      tab.key_down("space")
+      tab.press("c")
+    }
+    :undo => tab.click("Undo")
+    :start_again => tab.click("Start again")
+  }
+}
+
+test "however the clamps were changed, a reload finds them so" {
+  set_time_limit(5m)
+  change = each(Change.all)
+  tab = open_studio()
+  tab.resize(700, 500)
+  stroke(tab, 6, 250ms)
+  set_clamps(tab, [25])
+  make(tab, change)
+  tab.reload()
+  expect_clamps(tab, change.leaves)
+}
+
+test "a clamp that the architect sets is kept too" {
+  set_time_limit(2m)
+  tab = open_studio()
+  helpers.load_save(tab, helpers.stranded())
+  tab.click(each("Hint", "Play for me"))
+  wait(500ms)
+  tab.reload()
+  expect_clamps(tab, [111])
+}

@@ -2,6 +2,7 @@
 import json
 import test_tabs { BrowserTab, TestColor, css, open_tab, wait }
 import ./game/cities { City }
+import ./game/game { Game }
 import ./game/saves { SavedGame, Saves }
 import ./geometry { Point, Point3, lifted, point }
 import ./plate/rim { Notch }
@@ -20,6 +21,16 @@ pub fn open_studio() -> BrowserTab {
 pub fn load_save(tab: BrowserTab, saved: SavedGame) {
   tab.store(:local, "saves", json.encode(Saves { city: saved.city, games: [saved] }))
   tab.reload()
+}
+
+// Only the harbour is left, and all the sand is on the far side of the rotunda. The architect's
+// answer to this needs a clamp at notch 111.
+pub fn stranded() -> SavedGame {
+  SavedGame {
+    ..SavedGame(Game(:aubade)),
+    raised: [:colonnade, :rotunda, :observatory],
+    loose: List.filled(4360, (i16(-4000), i16(3000))),
+  }
 }
 
 pub fn pixel_of(tab: BrowserTab, at: Point3) -> Point {

@@ -39,16 +39,8 @@ test "a tap on a green mark doesn't count as the stroke that the hint asked for"
 
 test "a hint that needs a clamp sets it" {
   set_time_limit(2m)
-
-  // Only the harbour is left, and all the sand is on the far side of the rotunda.
-  stranded = SavedGame {
-    ..SavedGame(Game(:aubade)),
-    raised: [:colonnade, :rotunda, :observatory],
-    loose: List.filled(4360, (i16(-4000), i16(3000))),
-  }
-
   tab = open_studio()
-  load_save(tab, stranded)
+  load_save(tab, helpers.stranded())
   wait(250ms)
   expect not is_clamp_drawn(tab, 111)
   tab.click("Hint")
