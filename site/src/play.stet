@@ -17,10 +17,13 @@ const gripping_range = 0.25
 
 pub type Holder = key | pointer | architect
 
+// What one step of Undo brings back.
+data Snapshot { game: Game, clamps: List<Notch> }
+
 // `before` is the tools as they were when a clamp was picked up, and `without` lacks that clamp.
 type Hand =
   | empty
-  | bowing(before: Frozen<Game>, holder: Holder)
+  | bowing(before: Frozen<Snapshot>, holder: Holder)
   | carrying(at: Point, before: Tools, without: Tools)
 
 live saves = storage.slot("saves", Saves {}, on.outside_change: catch_up())
@@ -28,7 +31,7 @@ live saves = storage.slot("saves", Saves {}, on.outside_change: catch_up())
 pub var game = @saves.value.game_of(@saves.value.city)
 pub var tools = Tools()
 var hand = Hand.empty
-var history = undo.History<Game>.new(max_steps: 60)
+var history = undo.History<Snapshot>.new(max_steps: 60)
 
 // The revision of the save that the game on the table carries on from.
 var revision = @saves.value.revision_of(@saves.value.city)
@@ -65,6 +68,8 @@ pub live finished_cities = City.all.filter(city => @saves.value.is_finished(city
 tested claim @figure == figure_of(@game, @tools)
 
 fn figure_of(played: Game, held: Tools) -> Figure { played.figure(held.bow, held.clamps) }
+
+fn snapshot() -> Snapshot { Snapshot { game: @game, clamps: @tools.clamps } }
 
 fn save() {
   (saved, played_from) = (SavedGame(@game), @revision)
@@ -120,15 +125,12 @@ pub fn remove_clamps() {
   if not @is_carrying { @tools.remove_clamps() }
 }
 
-pub fn place_clamps(notches: [Notch]) {
-  @tools.remove_clamps()
-  for notch in notches { @tools.set_clamp(notch) }
-}
+pub fn place_clamps(notches: [Notch]) { @tools.place_clamps(notches) }
 
 // With `for_ticks`, the bow lifts by itself after exactly that long.
 pub fn lower_bow(holder: Holder, for_ticks: Size? = none) {
   if @hand is not :empty or @game.is_finished() { return }
-  @hand = :bowing(Frozen.of(@game), holder)
+  @hand = :bowing(Frozen.of(snapshot()), holder)
   @path = []
   @ticks_owed = 0.0
   @last_tick = for_ticks.map(ticks => @game.ticks + ticks)
@@ -144,7 +146,7 @@ pub fn release(released: Holder) {
 
 // Lifts the bow, or puts down the clamp that's being carried.
 pub fn let_go() {
-  if @hand is :bowing(before, _) and before.ticks != @game.ticks {
+  if @hand is :bowing(before, _) and before.game.ticks != @game.ticks {
     @history.record(before.value)
     @just_raised = @game.settle()
     hints.stroke_ended(@path, not @just_raised.is_empty())
@@ -157,7 +159,10 @@ pub fn let_go() {
 // In the middle of a stroke, this takes back that stroke.
 pub fn take_back() {
   interrupt()
-  if not @history.undo(edit @game) { return }
+  var earlier = snapshot()
+  if not @history.undo(edit earlier) { return }
+  @tools.place_clamps(earlier.clamps)
+  @game = earlier.game
   @just_raised = []
   hints.forget()
   save()
@@ -183,7 +188,8 @@ pub action start_again() {
 // `agreed` is the city as it stood when the player chose to clear it.
 fn clear_plate(agreed: Game) {
   if agreed != @game { panic("the city has changed since the player was asked") }
-  @history.change(edit @game, it => it = Game(it.city))
+  @history.record(snapshot())
+  @game = Game(@game.city)
   @tools = Tools()
   @just_raised = []
   hints.forget()

@@ -9,6 +9,16 @@ pub type Tools { pub readonly bow: Notch, pub readonly clamps: List<Notch> }
   claim rim.is_clear(@bow, @clamps) and not @clamps.has(@bow)
   // Nor is one clamp ever on the other.
   claim @clamps.all_distinct(notch => notch)
+  // So whichever clamps were once on the rim can be put back.
+  claim can_be_set(@clamps)
+
+pub fn can_be_set(clamps: [Notch]) -> Bool {
+  match clamps {
+    [] | [_] => true
+    [first, second] => rim.is_clear(second, [first])
+    else => false
+  }
+}
 
 pub fn Tools.new() -> Tools { Tools { bow: Note.halo.middle(), clamps: [] } }
 
@@ -46,6 +56,16 @@ pub fn Tools.set_clamp(edit self, notch: Notch) {
   clamps = @clamps + [place]
   bow = clear_notch_near(@bow, clamps) else return
   self = Tools { bow, clamps }
+}
+
+// These take the place of any that were set.
+pub fn Tools.place_clamps(edit self, notches: [Notch]) {
+  require can_be_set(notches)
+  claim @clamps == notches
+  claim if rim.is_clear(old @bow, notches) { @bow == old @bow }
+
+  bow = clear_notch_near(@bow, notches) else panic("two clamps leave room")
+  self = Tools { bow, clamps: notches }
 }
 
 pub fn Tools.remove_clamp(edit self, notch: Notch) { @clamps.retain(clamp => clamp != notch) }

@@ -24,3 +24,15 @@ test "there's no third clamp" {
   tools.remove_clamp(20)
   expect tools.clamps == [40]
 }
+
+test "any clamps that were set can be put back, wherever the bow has gone" {
+  var tools = Tools()
+  (second, bow) = (rim.turned(118, each(-12..13)), rim.turned(118, each(-12..13)))
+  for notch in [118, second] { tools.set_clamp(notch) }
+  clamps = copy tools.clamps
+  tools.remove_clamps()
+  tools.move_bow(bow)
+  tools.place_clamps(clamps)
+  expect tools.clamps == clamps and rim.gap(tools.bow, bow) <= 5
+  expect clamps.all(clamp => rim.gap(tools.bow, clamp) >= 3)
+}
