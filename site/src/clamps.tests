@@ -129,3 +129,58 @@ test "a clamp that the architect sets is kept too" {
   tab.reload()
   expect_clamps(tab, [111])
 }
+
+test "nothing is saved during a drag, or for clamps that end up where they were" {
+  set_time_limit(2m)
+  tab = open_studio()
+  set_clamps(tab, [25, 100])
+  saved = tab.stored(:local, "saves")
+  point_to(tab, rim.place_of(25))
+  tab.pointer_down()
+  point_to(tab, rim.place_of(40))
+  expect_clamps(tab, [40, 100])
+  expect tab.stored(:local, "saves") == saved
+  if each(true, false) {
+    point_to(tab, rim.place_of(25))
+    tab.pointer_up()
+    tab.press("c")
+  } else {
+    tab.reload()
+  }
+
+  expect_clamps(tab, [25, 100])
+  expect tab.stored(:local, "saves") == saved
+}
+
+test "a tab that follows another gets its clamps, but not a stroke that's under way" {
+  set_time_limit(2m)
+  (leader, follower) = (open_studio(), open_studio())
+  poured = counts(follower)
+  set_clamps(leader, [25])
+  expect_clamps(follower, [25])
+  leader.key_down("space")
+  wait(500ms)
+
+  // This goes just where the follower's bow is.
+  leader.press("c")
+  expect_clamps(follower, [25, 6])
+  expect counts(follower) == poured
+  leader.key_up("space")
+  wait(250ms)
+  expect counts(follower) == counts(leader) and counts(leader) != poured
+}
+
+test "a save with no clamps, or with some that couldn't be set, opens without them" {
+  set_time_limit(2m)
+  tab = open_studio()
+  stroke(tab, 6, 2s)
+  saved = tab.stored(:local, "saves") else panic("nothing is saved")
+  expect saved.contains(`,"clamps":[]`)
+  for clamps in ["", "10,30,50", "30,31", "30,30", "119,0", "30,120", "-1"] {
+    field = if clamps.is_empty() { "" } else { `,"clamps":` + "[{clamps}]" }
+    tab.store(:local, "saves", saved.replace(`,"clamps":[]`, field))
+    tab.reload()
+    expect ledger(tab) == ["5,350", "650", "0"] and has_clamps(tab, "0 clamps")
+    expect helpers.caption(tab).starts_with("Each stretch of the rim")
+  }
+}

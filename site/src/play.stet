@@ -29,7 +29,7 @@ type Hand =
 live saves = storage.slot("saves", Saves {}, on.outside_change: catch_up())
 
 pub var game = @saves.value.game_of(@saves.value.city)
-pub var tools = Tools()
+pub var tools = Tools.with_clamps(@saves.value.clamps_of(@saves.value.city))
 var hand = Hand.empty
 var history = undo.History<Snapshot>.new(max_steps: 60)
 
@@ -72,13 +72,27 @@ fn figure_of(played: Game, held: Tools) -> Figure { played.figure(held.bow, held
 fn snapshot() -> Snapshot { Snapshot { game: @game, clamps: @tools.clamps } }
 
 fn save() {
-  (saved, played_from) = (SavedGame(@game), @revision)
+  // A stroke isn't saved until it ends, even if a clamp is moved during it.
+  at_rest = if @hand is :bowing(before, _) { before.game } else { @game }
+  (saved, played_from) = (SavedGame(at_rest, clamps: @tools.clamps), @revision)
   if @saves.change(it => it.keep(saved, played_from)) {
     @revision = @saves.value.revision_of(@game.city)
     @has_caught_up = false
   } else {
     catch_up()
   }
+}
+
+// Any save costs another tab its Undo, so there's none for clamps that are where they were.
+fn save_if_moved(earlier: [Notch]) {
+  if @tools.clamps.sorted() != earlier.sorted() { save() }
+}
+
+fn change_clamps(change: fn(edit Tools)) {
+  if @is_carrying { return }
+  earlier = copy @tools.clamps
+  change(edit @tools)
+  save_if_moved(earlier)
 }
 
 fn catch_up() {
@@ -90,6 +104,7 @@ fn catch_up() {
 // A stroke that's under way is dropped, along with all else that came of the game on the table.
 fn restore(city: City) {
   @game = @saves.value.game_of(city)
+  @tools.place_clamps(@saves.value.clamps_of(city))
   @revision = @saves.value.revision_of(city)
   @hand = :empty
   @history.clear()
@@ -103,8 +118,8 @@ pub fn visit(city: City) {
   if city == @game.city { return }
   interrupt()
   @saves.change(it => it.city = city)
-  restore(city)
   @tools = Tools()
+  restore(city)
 }
 
 pub fn move_bow(notch: Notch) {
@@ -117,15 +132,15 @@ pub fn step_bow(notches: Int) {
 
 pub fn clamp_at_bow() {
   hints.forget()
-  if not @is_carrying { @tools.set_clamp(@tools.bow) }
+  change_clamps(it => it.set_clamp(it.bow))
 }
 
 pub fn remove_clamps() {
   hints.forget()
-  if not @is_carrying { @tools.remove_clamps() }
+  change_clamps(it => it.remove_clamps())
 }
 
-pub fn place_clamps(notches: [Notch]) { @tools.place_clamps(notches) }
+pub fn place_clamps(notches: [Notch]) { change_clamps(it => it.place_clamps(notches)) }
 
 // With `for_ticks`, the bow lifts by itself after exactly that long.
 pub fn lower_bow(holder: Holder, for_ticks: Size? = none) {
@@ -146,14 +161,16 @@ pub fn release(released: Holder) {
 
 // Lifts the bow, or puts down the clamp that's being carried.
 pub fn let_go() {
-  if @hand is :bowing(before, _) and before.game.ticks != @game.ticks {
-    @history.record(before.value)
-    @just_raised = @game.settle()
-    hints.stroke_ended(@path, not @just_raised.is_empty())
-    save()
+  match replace(edit @hand, :empty) {
+    :empty => {}
+    :bowing(before, _) => if before.game.ticks != @game.ticks {
+      @history.record(before.value)
+      @just_raised = @game.settle()
+      hints.stroke_ended(@path, not @just_raised.is_empty())
+      save()
+    }
+    :carrying(_, before, _) => save_if_moved(before.clamps)
   }
-
-  @hand = :empty
 }
 
 // In the middle of a stroke, this takes back that stroke.

@@ -1,7 +1,9 @@
 import test_tabs { BrowserTab, wait }
 import ./game/game { Game }
 import ./geometry { lifted }
-import ./helpers { caption, counts, drag, has_clamps, is_clamp_drawn, open_studio, pixel_of, plate, point_to, stroke }
+import ./helpers {
+  caption, counts, drag, has_clamps, is_clamp_drawn, open_studio, pixel_of, plate, point_to, stroke,
+}
 
 with test_tabs
 
@@ -44,17 +46,12 @@ test "a clamp can be moved along the rim, and dragged off it" {
   expect has_clamps(tab, "1 clamp")
 }
 
-test "the clamps come off on starting again, on a change of city and on a reload" {
+test "the clamps come off on starting again, and don't go along to another city" {
   tab = open_studio()
   tab.press("c")
   stroke(tab, 40, 250ms)
   expect has_clamps(tab, "1 clamp")
-  match each(0..3) {
-    0 => tab.click("Start again")
-    1 => tab.click("Carillon")
-    else => tab.reload()
-  }
-
+  tab.click(each("Start again", "Carillon"))
   expect has_clamps(tab, "0 clamps")
 }
 

@@ -1,9 +1,11 @@
 // What's kept in the browser between visits.
 import json { Json }
 import ../geometry { Point, point }
+import ../plate/rim { Notch }
 import ./cities { Building, City }
 import ./game { Game }
 import ./sand { Fate, Grain }
+import ./tools { Tools }
 
 part lemmas/saves
 
@@ -24,11 +26,13 @@ pub data SavedGame {
   strokes: u32,
   // How many times the city has been saved. Unlike the strokes, it goes up on Undo too.
   revision: u32 = 0,
+  // These aren't Notches, since one that was out of range would make every city unreadable.
+  clamps: List<Int> = [],
 }
 
 pub SavedGame is Json
 
-pub fn SavedGame.new(game: Game) -> SavedGame {
+pub fn SavedGame.new(game: Game, clamps: [Notch] = []) -> SavedGame {
   SavedGame {
     city: game.city,
     raised: game.raised,
@@ -36,6 +40,7 @@ pub fn SavedGame.new(game: Game) -> SavedGame {
     spilled: places_of(game, :spilled),
     ticks: u32.wrap(game.ticks),
     strokes: u32.wrap(game.strokes),
+    clamps: clamps.map(notch => Int(notch)),
   }
 }
 
@@ -141,21 +146,52 @@ pub fn Saves.keep(edit self, saved: SavedGame, played_from: u32) -> ignorable Bo
   true
 }
 
-// A city starts afresh if it has no save, or if its save doesn't account for every grain.
-pub fn Saves.game_of(self, city: City) -> Game {
-  claim result.city == city
-
-  saved = @save_of(city) else return Game(city)
-  var grains = grains_at(saved.loose, :loose) + grains_at(saved.spilled, :spilled)
-  for site in city.sites() {
-    if not saved.raised.has(site.building) { continue }
+// Returns none unless the save accounts for every grain.
+fn SavedGame.game(self) -> Game? {
+  var grains = grains_at(@loose, :loose) + grains_at(@spilled, :spilled)
+  for site in @city.sites() {
+    if not @raised.has(site.building) { continue }
     grains.grow_by(site.building.grains, Grain {
       at: site.footprint.center,
       fate: :built(site.building),
     })
   }
 
-  Game.restored(city, grains, saved.raised, saved.ticks, saved.strokes) else Game(city)
+  Game.restored(@city, grains, @raised, @ticks, @strokes)
+}
+
+// A city starts afresh if it has no save that can be used.
+pub fn Saves.game_of(self, city: City) -> Game {
+  claim result.city == city
+
+  @save_of(city)?.game() else Game(city)
+}
+
+// There are none if the city starts afresh, or if they couldn't all be set.
+pub fn Saves.clamps_of(self, city: City) -> List<Notch> {
+  claim tools.can_be_set(result)
+
+  saved = @save_of(city) else return []
+  if saved.clamps.any(number => Notch.of(number) is none) { return [] }
+  notches = saved.clamps.map(number => Notch(number))
+  if tools.can_be_set(notches) and saved.game() is not none { notches } else { [] }
+}
+
+pub proof fn clamps_come_back_with_their_game(
+  saves: Saves,
+  game: Game,
+  held: Tools,
+  revision: u32,
+) {
+  spec saved = SavedGame { ..SavedGame(game, clamps: held.clamps), revision }
+
+  require saves.save_of(game.city) == saved and saved.game() is not none
+
+  claim saves.clamps_of(game.city) == held.clamps
+}
+
+pub proof fn no_clamps_cost_a_city(saved: SavedGame, clamps: List<Int>) {
+  claim identical(SavedGame { ..saved, clamps }.game(), saved.game())
 }
 
 pub fn Saves.is_finished(self, city: City) -> Bool {

@@ -155,3 +155,10 @@ test "any play keeps sand out of the buildings, and comes back" (
 
   expect_to_come_back(game)
 }
+
+test "a city that starts afresh doesn't get the clamps of its bad save" {
+  var saved = SavedGame(Game(:aubade), clamps: [30, 33])
+  expect Saves { games: [saved] }.clamps_of(:aubade) == [30, 33]
+  saved.loose.truncate(5999)
+  expect Saves { games: [saved] }.clamps_of(:aubade).is_empty()
+}
