@@ -23,6 +23,12 @@ pub fn load_save(tab: BrowserTab, saved: SavedGame) {
   tab.reload()
 }
 
+pub fn saves_in(tab: BrowserTab) -> Saves {
+  json.decode<Saves>(tab.stored(:local, "saves") else panic("nothing is saved"))
+}
+
+pub fn strokes_saved(tab: BrowserTab) -> Int { saves_in(tab).games[0].strokes }
+
 // Only the harbour is left, and all the sand is on the far side of the rotunda. The architect's
 // answer to this needs a clamp at notch 111.
 pub fn stranded() -> SavedGame {

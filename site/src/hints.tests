@@ -1,9 +1,11 @@
 import test_tabs { BrowserTab, becomes_true, css, wait }
 import ./game/game { Game }
+import ./game/sand { Grain }
 import ./game/saves { SavedGame }
 import ./geometry { lifted, point }
 import ./helpers {
   caption, color_at, counts, is_clamp_drawn, ledger, load_save, open_studio, point_to, stroke,
+  strokes_saved,
 }
 
 with test_tabs
@@ -113,4 +115,31 @@ test "the architect stops, and says why, rather than spill the last of the spare
   expect tab.attribute("Play for me", "aria-pressed") == "false"
   tab.click("Carillon")
   expect caption(tab).starts_with("Press and hold")
+}
+
+fn is_playing(tab: BrowserTab) -> Bool { tab.attribute("Play for me", "aria-pressed") == "true" }
+
+// The architect can't finish Aubade with only 500 grains to spare.
+fn open_thin_plate() -> BrowserTab {
+  var grains = sand.poured(2560)
+  grains.grow_by(3440, Grain { at: point(1.01, 0.0), fate: :spilled })
+  tab = open_studio()
+  tab.resize(360, 640)
+  load_save(tab, SavedGame(Game.restored(:aubade, grains, [], 0, 0) else panic("it was refused")))
+  tab
+}
+
+const rest_caption = "The architect rests after 30 strokes. Carry on, or press Play for me again."
+
+test "the architect rests after 30 strokes, and Undo takes them all back" {
+  set_time_limit(10m)
+  tab = open_thin_plate()
+  handed_over = counts(tab)
+  tab.click("Play for me")
+  while is_playing(tab) and strokes_saved(tab) <= 30 { wait(5s) }
+  expect strokes_saved(tab) == 30 and not is_playing(tab)
+  expect caption(tab) == rest_caption
+  for _ in 0..30 { tab.press("ctrl+z") }
+  expect ledger(tab) == ["2,560", "0", "3,440"] and counts(tab) == handed_over
+  expect tab.is_disabled("Undo") and caption(tab).starts_with("Press and hold")
 }

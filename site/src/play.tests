@@ -1,6 +1,6 @@
 import json
 import test_tabs { BrowserTab, css, open_blank_tab, wait }
-import ./helpers { caption, counts, ledger, load_save, open_studio, start_stroke, stroke }
+import ./helpers { caption, counts, ledger, load_save, open_studio, saves_in, start_stroke, stroke, strokes_saved }
 
 with test_tabs
 
@@ -77,12 +77,6 @@ test "a city that's started again is still fresh after a reload, which forgets U
   tab.reload()
   expect ledger(tab) == ["6,000", "0", "0"] and tab.is_disabled("Undo")
 }
-
-fn saves_in(tab: BrowserTab) -> Saves {
-  json.decode<Saves>(tab.stored(:local, "saves") else panic("nothing is saved"))
-}
-
-fn strokes_saved(tab: BrowserTab) -> Int { saves_in(tab).games[0].strokes }
 
 test "Undo goes back 60 steps and no further, and Start again is one of them" {
   set_time_limit(5m)
