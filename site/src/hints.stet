@@ -4,10 +4,19 @@ import ./game/architect { Advice }
 import ./plate/rim { Notch }
 import ./play
 
+// For one press of Play for me. Undo holds more, so it can reach the plate that was handed over.
+const most_strokes = 30
+claim most_strokes < play.undo_steps
+
 // The strokes that are still to be made.
 pub var advice: Advice? = none
 pub var is_thinking = false
 pub var is_stumped = false
+
+var strokes_at_handover: Size = 0
+live strokes_played = play.game.strokes - @strokes_at_handover
+
+tested claim not play_on.running or @strokes_played <= most_strokes
 
 pub action ask() {
   skip if running
@@ -21,6 +30,7 @@ pub action play_on() {
 
   ask.stop()
   play.let_go()
+  @strokes_at_handover = play.game.strokes
 
   // Strokes made by hand leave the sand a little off from what was rehearsed.
   @advice = none

@@ -15,6 +15,8 @@ import ./plate/rim { Notch }
 // A clamp grips the rim once it's carried this close.
 const gripping_range = 0.25
 
+pub const undo_steps = 60
+
 pub type Holder = key | pointer | architect
 
 // What one step of Undo brings back.
@@ -31,7 +33,7 @@ live saves = storage.slot("saves", Saves {}, on.outside_change: catch_up())
 pub var game = @saves.value.game_of(@saves.value.city)
 pub var tools = Tools.with_clamps(@saves.value.clamps_of(@saves.value.city))
 var hand = Hand.empty
-var history = undo.History<Snapshot>.new(max_steps: 60)
+var history = undo.History<Snapshot>.new(max_steps: undo_steps)
 
 // The revision of the save that the game on the table carries on from.
 var revision = @saves.value.revision_of(@saves.value.city)

@@ -1,6 +1,8 @@
 import json
 import test_tabs { BrowserTab, css, open_blank_tab, wait }
-import ./helpers { caption, counts, ledger, load_save, open_studio, saves_in, start_stroke, stroke, strokes_saved }
+import ./helpers {
+  caption, counts, ledger, load_save, open_studio, saves_in, start_stroke, stroke, strokes_saved,
+}
 
 with test_tabs
 
