@@ -49,8 +49,12 @@ fn between_strokes() -> Text {
 
   if hints.is_thinking { return "The architect is thinking…" }
   if hints.advice is some(advice) { return spoken(advice) }
-  if hints.is_stumped {
+  if hints.halt == :stumped {
     return "The architect’s best idea would spill too much. Try short strokes by hand."
+  }
+
+  if hints.halt == :resting {
+    return "The architect rests after {hints.most_strokes} strokes. Carry on, or press Play for me again."
   }
 
   if play.has_caught_up { return "This is the city as you left it in another tab." }

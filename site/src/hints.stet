@@ -5,13 +5,16 @@ import ./plate/rim { Notch }
 import ./play
 
 // For one press of Play for me. Undo holds more, so it can reach the plate that was handed over.
-const most_strokes = 30
+pub const most_strokes = 30
 claim most_strokes < play.undo_steps
+
+// Why the architect has stopped short of finishing the city.
+pub type Halt = stumped | resting
 
 // The strokes that are still to be made.
 pub var advice: Advice? = none
 pub var is_thinking = false
-pub var is_stumped = false
+pub var halt: Halt? = none
 
 var strokes_at_handover: Size = 0
 live strokes_played = play.game.strokes - @strokes_at_handover
@@ -41,20 +44,23 @@ pub action play_on() {
     await sleep(700ms)
     play.lower_bow(:architect, for_ticks: architect.stroke_ticks)
     await until not play.is_bowing
+    if @strokes_played == most_strokes and not play.is_finished { return rest() }
     await sleep(if play.just_raised.is_empty() { 200ms } else { 2s })
   }
 }
+
+fn rest() { (@advice, @halt) = (none, :resting) }
 
 // Rehearsing can take a second, so it's done off the page's own thread where that's possible.
 fn think() {
   play.let_go()
   @is_thinking = true
+  @halt = none
   (game, clamps) = (copy play.game, copy play.tools.clamps)
   answer = await worker.run(() => architect.advise(game, clamps))
   @advice = answer else architect.advise(game, clamps)
   @is_thinking = false
-  @is_stumped = @advice is none
-  if @advice is some(advice) { play.place_clamps(advice.clamps) }
+  if @advice is some(advice) { play.place_clamps(advice.clamps) } else { @halt = :stumped }
 }
 
 // Call this when the player takes a hand, since what's being worked out would be out of date.
@@ -68,11 +74,11 @@ pub fn stand_back() {
 pub fn forget() {
   stand_back()
   @advice = none
-  @is_stumped = false
+  @halt = none
 }
 
 // The rest of the advice only holds if it was followed, and if no building has changed the plate.
 pub fn stroke_ended(path: [Notch], has_raised: Bool) {
   @advice = if has_raised { none } else { @advice?.after(path) }
-  @is_stumped = false
+  @halt = none
 }

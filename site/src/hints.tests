@@ -124,22 +124,37 @@ fn open_thin_plate() -> BrowserTab {
   var grains = sand.poured(2560)
   grains.grow_by(3440, Grain { at: point(1.01, 0.0), fate: :spilled })
   tab = open_studio()
-  tab.resize(360, 640)
   load_save(tab, SavedGame(Game.restored(:aubade, grains, [], 0, 0) else panic("it was refused")))
   tab
 }
 
-const rest_caption = "The architect rests after 30 strokes. Carry on, or press Play for me again."
+fn play_until_it_rests(tab: BrowserTab) {
+  last = strokes_saved(tab) + 30
+  tab.resize(360, 640)
+  tab.click("Play for me")
+  while is_playing(tab) and strokes_saved(tab) <= last { wait(5s) }
+  expect strokes_saved(tab) == last and not is_playing(tab)
+  expect caption(tab)
+    == "The architect rests after 30 strokes. Carry on, or press Play for me again."
+  tab.resize(1280, 800)
+  wait(250ms)
+  for notch in 2..120 by 4 { expect not is_marked(tab, notch) }
+}
 
 test "the architect rests after 30 strokes, and Undo takes them all back" {
   set_time_limit(10m)
   tab = open_thin_plate()
   handed_over = counts(tab)
-  tab.click("Play for me")
-  while is_playing(tab) and strokes_saved(tab) <= 30 { wait(5s) }
-  expect strokes_saved(tab) == 30 and not is_playing(tab)
-  expect caption(tab) == rest_caption
+  play_until_it_rests(tab)
   for _ in 0..30 { tab.press("ctrl+z") }
   expect ledger(tab) == ["2,560", "0", "3,440"] and counts(tab) == handed_over
   expect tab.is_disabled("Undo") and caption(tab).starts_with("Press and hold")
+}
+
+test "another press allows 30 more strokes, and the player can carry on from there" {
+  set_time_limit(15m)
+  tab = open_thin_plate()
+  for _ in 0..2 { play_until_it_rests(tab) }
+  stroke(tab, 6, 250ms)
+  expect strokes_saved(tab) == 61 and not caption(tab).starts_with("The architect rests")
 }
