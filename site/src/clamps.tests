@@ -184,3 +184,25 @@ test "a save with no clamps, or with some that couldn't be set, opens without th
     expect helpers.caption(tab).starts_with("Each stretch of the rim")
   }
 }
+
+test "Undo reaches the clamps that were handed over, whenever the architect is stopped" {
+  set_time_limit(5m)
+  (time, strokes) = each((500ms, 0), (1250ms, 1), (3250ms, 2))
+  tab = open_studio()
+  tab.resize(700, 500)
+  helpers.load_save(tab, helpers.stranded())
+  tab.click("Play for me")
+  wait(time)
+  tab.click("Play for me")
+
+  // Each of its strokes began with its own clamp.
+  for _ in 0..strokes {
+    tab.click("Undo")
+    expect_clamps(tab, [111])
+  }
+
+  expect helpers.strokes_saved(tab) == 0
+  tab.press("ctrl+z")
+  expect_clamps(tab, [])
+  expect tab.is_disabled("Undo")
+}
