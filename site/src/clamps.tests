@@ -124,8 +124,10 @@ test "a clamp that the architect sets is kept too" {
   set_time_limit(2m)
   tab = open_studio()
   helpers.load_save(tab, helpers.stranded())
-  tab.click(each("Hint", "Play for me"))
+  button = each("Hint", "Play for me")
+  tab.click(button)
   wait(500ms)
+  expect tab.is_disabled("Undo") == (button == "Hint")
   tab.reload()
   expect_clamps(tab, [111])
 }

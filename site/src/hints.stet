@@ -60,7 +60,8 @@ fn think() {
   answer = await worker.run(() => architect.advise(game, clamps))
   @advice = answer else architect.advise(game, clamps)
   @is_thinking = false
-  if @advice is some(advice) { play.place_clamps(advice.clamps) } else { @halt = :stumped }
+  is_handover = play_on.running and @strokes_played == 0
+  if @advice is some(advice) { play.place_clamps(advice.clamps, is_handover) } else { @halt = :stumped }
 }
 
 // Call this when the player takes a hand, since what's being worked out would be out of date.

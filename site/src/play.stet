@@ -85,9 +85,11 @@ fn save() {
   }
 }
 
+fn has_clamps_at(notches: [Notch]) -> Bool { @tools.clamps.sorted() == notches.sorted() }
+
 // Any save costs another tab its Undo, so there's none for clamps that are where they were.
 fn save_if_moved(earlier: [Notch]) {
-  if @tools.clamps.sorted() != earlier.sorted() { save() }
+  if not has_clamps_at(earlier) { save() }
 }
 
 fn change_clamps(change: fn(edit Tools)) {
@@ -142,7 +144,11 @@ pub fn remove_clamps() {
   change_clamps(it => it.remove_clamps())
 }
 
-pub fn place_clamps(notches: [Notch]) { change_clamps(it => it.place_clamps(notches)) }
+// At a handover, the player's own clamps are in no stroke's step of Undo, so they get their own.
+pub fn place_clamps(notches: [Notch], is_handover: Bool) {
+  if is_handover and not has_clamps_at(notches) { @history.record(snapshot()) }
+  change_clamps(it => it.place_clamps(notches))
+}
 
 // With `for_ticks`, the bow lifts by itself after exactly that long.
 pub fn lower_bow(holder: Holder, for_ticks: Size? = none) {
