@@ -61,7 +61,11 @@ fn think() {
   @advice = answer else architect.advise(game, clamps)
   @is_thinking = false
   is_handover = play_on.running and @strokes_played == 0
-  if @advice is some(advice) { play.place_clamps(advice.clamps, is_handover) } else { @halt = :stumped }
+  if @advice is some(advice) {
+    play.place_clamps(advice.clamps, is_handover)
+  } else {
+    @halt = :stumped
+  }
 }
 
 // Call this when the player takes a hand, since what's being worked out would be out of date.

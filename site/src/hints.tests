@@ -117,6 +117,48 @@ test "the architect stops, and says why, rather than spill the last of the spare
   expect caption(tab).starts_with("Press and hold")
 }
 
+// Presses Play for me, and stops the architect once it has made one stroke.
+fn play_one_stroke(tab: BrowserTab) {
+  earlier = strokes_saved(tab)
+  tab.click("Play for me")
+  while strokes_saved(tab) == earlier { wait(250ms) }
+  tab.click("Play for me")
+}
+
+test "Play for me doesn't take over a half-followed hint" {
+  set_time_limit(2m)
+  tab = open_studio()
+  tab.click("Hint")
+  wait(500ms)
+  expect is_marked(tab, 62) and is_marked(tab, 42)
+  stroke(tab, 62, 750ms)
+  expect caption(tab).ends_with(": Compass.")
+  play_one_stroke(tab)
+  expect counts(tab) == ["21 of 650", "raised", "85 of 440", "201 of 420"]
+}
+
+test "whoever left green marks on the rim, Play for me plays as it would without them" {
+  set_time_limit(5m)
+  (button, ticks) = (each("Hint", "Play for me"), each(30, 120))
+  tab = open_studio()
+  tab.click(button)
+  wait(500ms)
+  stroke(tab, 63, 1s * ticks / 60)
+  expect caption(tab).ends_with(": Compass.")
+  play_one_stroke(tab)
+
+  var game = Game(:aubade)
+  game.shake(game.figure(63, []), ticks)
+  game.settle()
+  fresh = architect.advise(game, []) else panic("there's sand to spare")
+  expect fresh.notches[0] != 42
+  game.shake(game.figure(fresh.notches[0], fresh.clamps), 60)
+  game.settle()
+  expect counts(tab) == game.progress().map(plot => {
+    if plot.is_raised { "raised" } else { "{plot.lying} of {plot.site.building.grains}" }
+  })
+}
+
 fn is_playing(tab: BrowserTab) -> Bool { tab.attribute("Play for me", "aria-pressed") == "true" }
 
 // The architect can't finish Aubade with only 500 grains to spare.
