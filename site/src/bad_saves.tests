@@ -1,6 +1,11 @@
 import json
-import test_tabs { BrowserTab }
-import ./helpers { caption, ledger, open_studio, saves_in, stroke }
+import test_tabs { BrowserTab, wait }
+import ./game/cities { City }
+import ./game/game { Game }
+import ./game/saves { SavedGame, Saves }
+import ./helpers { caption, drag, ledger, open_studio, saves_in, stroke }
+import ./plate/rim
+import ./scene/clamps { resting_places }
 
 with test_tabs
 
@@ -36,4 +41,61 @@ test "stored text that can't be read is reported" {
   tab.store(:local, "saves", `{"city": 7`)
   tab.reload()
   expect ledger(tab) == ["6,000", "0", "0"] and caption(tab) == unreadable
+}
+
+fn grain_short(city: City) -> SavedGame {
+  var saved = SavedGame { ..SavedGame(Game(city)), revision: 1 }
+  saved.loose.truncate(city.sand - 1)
+  saved
+}
+
+type Arrival = reload | change_of_city | other_tab
+
+test "however the page comes to a city whose save can't be used, it says so by name" {
+  set_time_limit(3m)
+  (city, arrival) = (each(City.all), each(Arrival.all))
+  tab = open_studio()
+  shown = if arrival == :change_of_city { city.next() else City.aubade } else { city }
+  tab.click(shown.title)
+  text = json.encode(Saves { city: shown, games: [grain_short(city)] })
+  tab.store(:local, "saves", text, is_heard: arrival != :reload)
+  match arrival {
+    :reload => tab.reload()
+    :change_of_city => tab.click(city.title)
+    :other_tab => {}
+  }
+
+  expect caption(tab) == "The save of {city.title} couldn’t be used, so it starts afresh."
+}
+
+type Reply = bow | drag_clamp | key_clamp | hint | play_for_me
+
+test "the words stay until the player bows, moves a clamp or asks, and then go for good" {
+  set_time_limit(10m)
+  (words, reply) = (each(unusable, unreadable), each(Reply.all))
+  text = json.encode(Saves { games: [grain_short(:aubade)] })
+  tab = open_studio()
+  tab.resize(700, 500)
+  tab.store(:local, "saves", if words == unusable { text } else { text.first_bytes(40) })
+  tab.reload()
+  for key in ["right", "x", "ctrl+z", "v", "v"] { tab.press(key) }
+  for button in ["How to play", "Close", "Carillon"] { tab.click(button) }
+  expect speaks_of_a_save(tab) == (words == unreadable)
+  tab.click("Aubade")
+  expect caption(tab) == words
+  tab.reload()
+  expect caption(tab) == words
+  match reply {
+    :bow => stroke(tab, 6, 500ms)
+    :drag_clamp => drag(tab, resting_places[0], rim.place_of(30))
+    :key_clamp => tab.press("c")
+    :hint => tab.click("Hint")
+    :play_for_me => for _ in 0..2 { tab.click("Play for me") }
+  }
+
+  expect not speaks_of_a_save(tab)
+  tab.reload()
+  expect not speaks_of_a_save(tab)
+  tab.click("Carillon")
+  expect not speaks_of_a_save(tab)
 }
