@@ -57,6 +57,11 @@ fn between_strokes() -> Text {
     return "The architect rests after {hints.most_strokes} strokes. Carry on, or press Play for me again."
   }
 
+  if play.loss == :unreadable { return "Your saved cities couldn’t be read, so they start afresh." }
+  if play.loss == :unusable {
+    return "The save of {play.game.city.title} couldn’t be used, so it starts afresh."
+  }
+
   if play.has_caught_up { return "This is the city as you left it in another tab." }
   if not play.just_raised.is_empty() {
     return "You’ve raised {listed(play.just_raised)}. The weight bends every figure."

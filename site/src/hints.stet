@@ -54,6 +54,7 @@ fn rest() { (@advice, @halt) = (none, :resting) }
 // Rehearsing can take a second, so it's done off the page's own thread where that's possible.
 fn think() {
   play.let_go()
+  play.accept_loss()
   @is_thinking = true
   @halt = none
   (game, clamps) = (copy play.game, copy play.tools.clamps)

@@ -4,7 +4,7 @@ import extra/undo
 import widgets/dialog
 import ./game/cities { Building, City }
 import ./game/game { Bowing, Game }
-import ./game/saves { SavedGame, Saves }
+import ./game/saves { Loss, SavedGame, Saves }
 import ./game/tools { Tools, clamp_count }
 import ./geometry { Point }
 import ./hints
@@ -41,6 +41,9 @@ var revision = @saves.value.revision_of(@saves.value.city)
 // Whether the latest change to the game was made in another tab.
 pub var has_caught_up = false
 
+// What the player has to be told of the city's save, until the next one replaces it.
+pub var loss = loss_of(@saves.value.city)
+
 // The buildings that the latest stroke raised.
 pub var just_raised = List<Building>()
 
@@ -71,6 +74,14 @@ tested claim @figure == figure_of(@game, @tools)
 
 fn figure_of(played: Game, held: Tools) -> Figure { played.figure(held.bow, held.clamps) }
 
+fn loss_of(city: City) -> Loss? {
+  if @saves.is_unreadable { :unreadable } else { @saves.value.loss_of(city) }
+}
+
+pub fn accept_loss() {
+  if @loss is not none { save() }
+}
+
 fn snapshot() -> Snapshot { Snapshot { game: @game, clamps: @tools.clamps } }
 
 fn save() {
@@ -80,6 +91,7 @@ fn save() {
   if @saves.change(it => it.keep(saved, played_from)) {
     @revision = @saves.value.revision_of(@game.city)
     @has_caught_up = false
+    @loss = none
   } else {
     catch_up()
   }
@@ -110,6 +122,7 @@ fn restore(city: City) {
   @game = @saves.value.game_of(city)
   @tools.place_clamps(@saves.value.clamps_of(city))
   @revision = @saves.value.revision_of(city)
+  @loss = loss_of(city)
   @hand = :empty
   @history.clear()
   @just_raised = []
@@ -121,7 +134,12 @@ fn restore(city: City) {
 pub fn visit(city: City) {
   if city == @game.city { return }
   interrupt()
-  @saves.change(it => it.city = city)
+  is_unreadable = @saves.is_unreadable
+  @saves.change(it => {
+    it.city = city
+    if is_unreadable { it.was_unreadable = true }
+  })
+
   @tools = Tools()
   restore(city)
 }

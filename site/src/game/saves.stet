@@ -9,8 +9,14 @@ import ./tools { Tools }
 
 part lemmas/saves
 
-// `city` is the one that was last on the table.
-pub data Saves { city: City = :aubade, games: List<SavedGame> = [] }
+pub data Saves {
+  // The one that was last on the table.
+  city: City = :aubade,
+  games: List<SavedGame> = [],
+  // Whether a change of city has saved these over text that couldn't be read.
+  was_unreadable: Bool = false,
+}
+
 pub Saves is Json
 
 // A place is kept in ten-thousandths of a radius, which is far finer than a pixel.
@@ -165,6 +171,27 @@ pub fn Saves.game_of(self, city: City) -> Game {
   claim result.city == city
 
   @save_of(city)?.game() else Game(city)
+}
+
+// Why a city starts afresh, though it may have been played: its own save, or the whole stored text.
+pub type Loss = unusable | unreadable
+
+pub fn Saves.loss_of(self, city: City) -> Loss? {
+  if @was_unreadable and @games.is_empty() { return :unreadable }
+  saved = try @save_of(city)
+  if saved.game() is none { :unusable } else { none }
+}
+
+pub proof fn no_save_is_dropped_without_a_word(saves: Saves, city: City) {
+  claim if saves.save_of(city) is some(saved) and saves.game_of(city) returns opened {
+    if saves.loss_of(city) == :unusable {
+      opened.raised.is_empty() and opened.ticks == 0
+    } else {
+      saves.loss_of(city) is none and opened.raised == saved.raised and opened.ticks == saved.ticks
+    }
+  }
+
+  claim if saves.save_of(city) is none and not saves.was_unreadable { saves.loss_of(city) is none }
 }
 
 // There are none if the city starts afresh, or if they couldn't all be set.
