@@ -3,6 +3,7 @@ import test_tabs { BrowserTab, css, open_blank_tab, wait }
 import ./helpers {
   caption, counts, ledger, load_save, open_studio, saves_in, start_stroke, stroke, strokes_saved,
 }
+import ./scene/clamps { resting_places }
 
 with test_tabs
 
@@ -166,6 +167,34 @@ test "however a tab that has fallen behind comes to save, it takes up the newer 
   expect counts(tab)[0] == "raised" and (saving is :play_for_me or tab.is_disabled("Undo"))
   tab.reload()
   expect counts(tab)[0] == "raised"
+}
+
+type Cause = hint_in_stroke | hint_in_drag | drop_clamp | clamp_key
+
+test "a tab that has fallen behind says so when a clamp or a hint makes it save" {
+  set_time_limit(3m)
+  tab = open_studio()
+  tab.resize(700, 500)
+  stroke(tab, 40, 250ms)
+  cause = each(Cause.all)
+  if cause is :hint_in_stroke { tab.key_down("space") }
+  if cause is :hint_in_drag | :drop_clamp {
+    helpers.point_to(tab, resting_places[0])
+    tab.pointer_down()
+    helpers.point_to(tab, rim.place_of(30))
+  }
+
+  wait(250ms)
+  build_elsewhere(tab, false)
+  match cause {
+    :hint_in_stroke | :hint_in_drag => tab.press("h")
+    :drop_clamp => tab.pointer_up()
+    :clamp_key => tab.press("c")
+  }
+
+  wait(1s)
+  expect counts(tab)[0] == "raised" and helpers.has_clamps(tab, "0 clamps")
+  expect caption(tab) == "This is the city as you left it in another tab."
 }
 
 test "a yes clears nothing if another tab has changed the city, though this one hasn't heard" {
