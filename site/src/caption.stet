@@ -47,7 +47,7 @@ fn between_strokes() -> Text {
     return "Set the clamp on the rim, and a still line will run to it."
   }
 
-  if hints.is_thinking { return "The architect is thinking…" }
+  if hints.ask.running { return "The architect is thinking…" }
   if hints.advice is some(advice) { return spoken(advice) }
   if hints.halt == :stumped {
     return "The architect’s best idea would spill too much. Try short strokes by hand."

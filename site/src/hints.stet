@@ -13,7 +13,6 @@ pub type Halt = stumped | resting
 
 // The strokes that are still to be made.
 pub var advice: Advice? = none
-pub var is_thinking = false
 pub var halt: Halt? = none
 
 var strokes_at_handover: Size = 0
@@ -55,12 +54,10 @@ fn rest() { (@advice, @halt) = (none, :resting) }
 fn think() {
   play.let_go()
   play.accept_loss()
-  @is_thinking = true
   @halt = none
   (game, clamps) = (copy play.game, copy play.tools.clamps)
   answer = await worker.run(() => architect.advise(game, clamps))
   @advice = answer else architect.advise(game, clamps)
-  @is_thinking = false
   is_handover = play_on.running and @strokes_played == 0
   if @advice is some(advice) {
     play.place_clamps(advice.clamps, is_handover)
@@ -74,7 +71,6 @@ pub fn stand_back() {
   if play_on.running { play.let_go() }
   ask.stop()
   play_on.stop()
-  @is_thinking = false
 }
 
 pub fn forget() {
