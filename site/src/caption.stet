@@ -57,7 +57,10 @@ fn between_strokes() -> Text {
     return "The architect rests after {hints.most_strokes} strokes. Carry on, or press Play for me again."
   }
 
-  if play.loss == :unreadable { return "Your saved cities couldn’t be read, so they start afresh." }
+  if play.loss == :unreadable {
+    return "Your saved cities couldn’t be read, so they start afresh."
+  }
+
   if play.loss == :unusable {
     return "The save of {play.game.city.title} couldn’t be used, so it starts afresh."
   }

@@ -15,7 +15,7 @@ pub type Tools { pub readonly bow: Notch, pub readonly clamps: List<Notch> }
 pub fn can_be_set(clamps: [Notch]) -> Bool {
   match clamps {
     [] | [_] => true
-    [first, second] => rim.is_clear(second, [first])
+    [first, second] => rim.gap(first, second) >= rim.elbow_room
     else => false
   }
 }

@@ -49,7 +49,7 @@ pub fn gap(a: Notch, b: Notch) -> Int {
 }
 
 // The bow and the clamps each need this many notches to themselves.
-const elbow_room = 3
+pub const elbow_room = 3
 
 pub fn is_clear(notch: Notch, taken: [Notch]) -> Bool {
   taken.all(other => gap(notch, other) >= elbow_room)
