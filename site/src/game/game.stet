@@ -1,4 +1,4 @@
-// One city as it's being built: its sand, its buildings and its clamps.
+// One city as it's being built: its sand, its buildings and its holds.
 import ../plate/figure { Figure }
 import ../plate/rim { Notch }
 import ../plate/vibration { Load, Weight }
@@ -17,6 +17,8 @@ pub type Game {
   pub readonly grains: List<Grain>,
   // These are in the order that they rose.
   pub readonly raised: List<Building> = [],
+  // The player is keeping these from rising.
+  pub readonly held: List<Building> = [],
   // How long the plate has been bowed for.
   pub readonly ticks: Size = 0,
   pub readonly strokes: Size = 0,
@@ -32,9 +34,11 @@ pub type Game {
   // Only what's on the plan is ever raised, and nothing is raised twice.
   claim every building in @raised { @city.has(building) }
   claim every building: Building { @raised.count(other => other == building) <= 1 }
+  // A held building is on the plan, and never stands.
+  claim every building in @held { @city.has(building) and not @raised.has(building) }
 
 pub fn Game.new(city: City) -> Game {
-  claim result.city == city and result.raised.is_empty()
+  claim result.city == city and result.raised.is_empty() and result.held.is_empty()
   claim every grain in result.grains { grain.fate == :loose }
 
   // The prover can't follow the spiral's sines, so this is checked as it runs.
@@ -50,6 +54,7 @@ pub fn Game.restored(
   raised: [Building],
   ticks: Size,
   strokes: Size,
+  held: [Building] = [],
 ) -> Game? {
   is_accounted_for = grains.size == city.sand and Building.all.all(building => {
     built = grains.count(grain => grain.fate == :built(building))
@@ -60,7 +65,7 @@ pub fn Game.restored(
     and Building.all.all(building => raised.count(other => other == building) <= 1)
   is_in_place = grains.all(grain => grain.is_in_place(city))
   if is_accounted_for and is_as_planned and is_in_place {
-    Game { city, grains, raised, ticks, strokes }
+    Game { city, grains, raised, held: unraised_among(held, city, raised), ticks, strokes }
   } else {
     none
   }
@@ -68,8 +73,29 @@ pub fn Game.restored(
 
 // Restoring never refuses or alters a game that could really be played.
 pub proof fn every_game_is_restored(game: Game) {
-  claim Game.restored(game.city, game.grains, game.raised, game.ticks, game.strokes) is some(back)
-    and identical(back, game)
+  claim Game.restored(
+    game.city,
+    game.grains,
+    game.raised,
+    game.ticks,
+    game.strokes,
+    held: game.held,
+  ) is some(back) and identical(back, game)
+}
+
+fn unraised_among(buildings: [Building], city: City, raised: [Building]) -> List<Building> {
+  buildings.filter(building => city.has(building) and not raised.has(building))
+}
+
+// These take the place of any that were held. Nothing rises, since the bow may be down.
+pub fn Game.set_holds(edit self, buildings: [Building]) {
+  claim identical(self, Game { ..old self, held: @held })
+  claim every building: Building {
+    @held.has(building)
+      == (buildings.has(building) and @city.has(building) and not @raised.has(building))
+  }
+
+  @held = unraised_among(buildings, @city, @raised)
 }
 
 pub fn Game.tally(self) -> Tally {
@@ -91,9 +117,12 @@ pub fn Game.waiting(self) -> List<Site> {
 }
 
 // How one site stands. `lying` is how many loose grains are on its footprint.
-pub data Progress { site: Site, is_raised: Bool, lying: Size }
+pub data Progress { site: Site, is_raised: Bool, is_held: Bool, lying: Size }
 
 pub fn Progress.has_enough(self) -> Bool { not @is_raised and @lying >= @site.building.grains }
+
+// Whether it would rise if the bow lifted now.
+pub fn Progress.is_ready(self) -> Bool { @has_enough() and not @is_held }
 
 pub fn Progress.share(self) -> F64 {
   if @is_raised { 1.0 } else { min(F64(@lying) / F64(@site.building.grains), 1.0) }
@@ -104,12 +133,18 @@ pub fn Game.progress(self) -> List<Progress> {
   claim every i, site in @city.sites() {
     identical(result[i].site, site)
       and result[i].is_raised == @raised.has(site.building)
+      and result[i].is_held == @held.has(site.building)
       and result[i].lying == @grains.count(grain => grain.lies_on(site.footprint))
   }
 
   @city.sites().map(site => {
     lying = sand.lying_on(@grains, site.footprint)
-    Progress { site, is_raised: @raised.has(site.building), lying }
+    Progress {
+      site,
+      is_raised: @raised.has(site.building),
+      is_held: @held.has(site.building),
+      lying,
+    }
   })
 }
 
@@ -223,6 +258,7 @@ pub fn Game.bow(edit self, tools: Tools, bowing: Bowing, ticks: Size) {
 
 pub fn Game.shake(edit self, figure: Figure, ticks: Size) {
   claim @city == old @city and @raised == old @raised and @ticks == old @ticks + ticks
+  claim @held == old @held
   claim before sand.shake(_, used, _, _) { identical(used, figure) }
   claim sand.shake.calls.size == ticks
   claim every i, grain in old @grains { grain.fate == :loose or identical(@grains[i], grain) }
@@ -234,31 +270,34 @@ pub fn Game.shake(edit self, figure: Figure, ticks: Size) {
   }
 }
 
-// The bow has lifted and the sand is at rest, so each building that has enough of it rises.
+// The bow has lifted and the sand is at rest, so each unheld building that has enough of it rises.
 pub fn Game.settle(edit self) -> ignorable List<Building> {
   claim @city == old @city and @ticks == old @ticks and @strokes == old @strokes + 1
-  claim @raised == old @raised + result
+  claim @raised == old @raised + result and @held == old @held
 
-  // Nothing rises without its sand, and no site that has its sand is left waiting.
-  claim every building in result {
-    any site in @city.sites() {
-      site.building == building and has_its_sand(site, old @grains)
-    }
-  }
-
-  claim every site in @city.sites() {
-    @raised.has(site.building) or not has_its_sand(site, @grains)
-  }
-
+  // Nothing rises without its sand, and no unheld site that has its sand is left waiting.
+  claim had_their_sand(result, @city, old @grains) and @is_settled()
   claim only_built_into(result, old @grains, @grains)
 
   @strokes += 1
+  @raise_ready()
+}
+
+// This is settling that counts no stroke, for a building that's released while the bow is up.
+pub fn Game.raise_ready(edit self) -> ignorable List<Building> {
+  claim @city == old @city and @ticks == old @ticks and @strokes == old @strokes
+  claim @raised == old @raised + result and @held == old @held
+  claim had_their_sand(result, @city, old @grains) and @is_settled()
+  claim only_built_into(result, old @grains, @grains)
+
   var risen = List<Building>()
   waiting = @waiting()
   for tried, site in waiting {
     invariant only_built_into(risen, old @grains, @grains)
     invariant every earlier in waiting[..tried] {
-      @raised.has(earlier.building) or not has_its_sand(earlier, @grains)
+      @raised.has(earlier.building)
+        or @held.has(earlier.building)
+        or not has_its_sand(earlier, @grains)
     }
 
     proof building_adds_no_sand(site, risen, old @grains, @grains)
@@ -266,6 +305,18 @@ pub fn Game.settle(edit self) -> ignorable List<Building> {
   }
 
   risen
+}
+
+pub spec fn Game.is_settled(self) -> Bool {
+  every site in @city.sites() {
+    @raised.has(site.building) or @held.has(site.building) or not has_its_sand(site, @grains)
+  }
+}
+
+spec fn had_their_sand(buildings: [Building], city: City, grains: [Grain]) -> Bool {
+  every building in buildings {
+    any site in city.sites() { site.building == building and has_its_sand(site, grains) }
+  }
 }
 
 // No grain has moved, and the only ones that have changed are loose ones that these buildings took.
@@ -283,11 +334,15 @@ spec fn has_its_sand(site: Site, grains: [Grain]) -> Bool {
 
 fn Game.raise(edit self, site: Site) -> Bool {
   proved require any planned in @city.sites() { identical(planned, site) }
-  claim result == (has_its_sand(site, old @grains) and not (old @raised).has(site.building))
+  claim result
+    == (has_its_sand(site, old @grains)
+      and not (old @raised).has(site.building)
+      and not @held.has(site.building))
+  claim @held == old @held
   claim if result { @raised == old @raised + [site.building] } else { identical(self, old self) }
   claim only_built_into([site.building], old @grains, @grains)
 
-  if @raised.has(site.building) { return false }
+  if @raised.has(site.building) or @held.has(site.building) { return false }
   if sand.lying_on(@grains, site.footprint) < site.building.grains { return false }
   sand.build_in(edit @grains, site)
   @raised.push(site.building)

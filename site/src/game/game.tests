@@ -73,13 +73,43 @@ test "a building is restored only in a city whose plan has it" {
 
 test "a whole city can rise at once, since no footprint takes another's sand" {
   city = each(City.all)
+  var game = brimming(city)
+  expect game.spare() == 0 and not game.is_finished()
+  expect game.settle() == city.sites().map(site => site.building)
+  expect game.spare() == 0 and game.is_finished()
+}
+
+// Each footprint has just the sand that it needs, and the rest is spilled.
+fn brimming(city: City) -> Game {
   var grains = city.sites().flat_map(site => {
     List.filled(site.building.grains, Grain { at: site.footprint.center })
   })
 
   grains.grow_by(city.sand - grains.size, Grain { at: point(1.01, 0.0), fate: :spilled })
-  var game = Game { city, grains }
-  expect game.spare() == 0 and not game.is_finished()
-  expect game.settle() == city.sites().map(site => site.building)
-  expect game.spare() == 0 and game.is_finished()
+  Game { city, grains }
+}
+
+test "held buildings wait while the rest rise, and their release counts no stroke" (
+  city: City,
+  held: List<Building>,
+) {
+  plan = city.sites().map(site => site.building)
+  var game = brimming(city)
+  game.set_holds(held)
+  expect game.settle() == plan.filter(building => not held.has(building))
+  expect game.tally().loose == plan.filter(building => held.has(building)).sum(it => it.grains)
+  game.set_holds([])
+  expect game.raise_ready() == plan.filter(building => held.has(building))
+  expect game.is_finished() and game.strokes == 1
+}
+
+test "the sand on a held footprint weighs nothing, and moves as if there were no hold" {
+  var free = Game(:aubade), holding = Game(:aubade)
+  holding.set_holds([:colonnade])
+  for notch in [6, 40] {
+    free.shake(free.figure(notch, []), 120)
+    holding.shake(holding.figure(notch, []), 120)
+    holding.settle()
+    expect holding.grains == free.grains
+  }
 }
