@@ -2,7 +2,7 @@
 import json { Json }
 import ../geometry { Point, point }
 import ../plate/rim { Notch }
-import ./cities { Building, City }
+import ./cities { Building, City, Site }
 import ./game { Game }
 import ./sand { Fate, Grain }
 import ./tools { Tools }
@@ -34,6 +34,8 @@ pub data SavedGame {
   revision: u32 = 0,
   // These aren't Notches, since one that was out of range would make every city unreadable.
   clamps: List<Int> = [],
+  // For the same reason, these are names and not Buildings.
+  held: List<Text> = [],
 }
 
 pub SavedGame is Json
@@ -47,6 +49,7 @@ pub fn SavedGame.new(game: Game, clamps: [Notch] = []) -> SavedGame {
     ticks: u32.wrap(game.ticks),
     strokes: u32.wrap(game.strokes),
     clamps: clamps.map(notch => Int(notch)),
+    held: game.held.map(building => "{building.name}"),
   }
 }
 
@@ -163,14 +166,19 @@ fn SavedGame.game(self) -> Game? {
     })
   }
 
-  Game.restored(@city, grains, @raised, @ticks, @strokes)
+  held = @held.filter_map(name => Building.from_name(name))
+  Game.restored(@city, grains, @raised, @ticks, @strokes, held: held)
 }
 
 // A city starts afresh if it has no save that can be used.
 pub fn Saves.game_of(self, city: City) -> Game {
   claim result.city == city
 
-  @save_of(city)?.game() else Game(city)
+  var game = @save_of(city)?.game() else return Game(city)
+
+  // A save has the sand from before a stroke that's under way, but any release made during it.
+  game.raise_ready()
+  game
 }
 
 // Why a city starts afresh, though it may have been played: its own save, or the whole stored text.
@@ -187,7 +195,10 @@ pub proof fn no_save_is_dropped_without_a_word(saves: Saves, city: City) {
     if saves.loss_of(city) == :unusable {
       opened.raised.is_empty() and opened.ticks == 0
     } else {
-      saves.loss_of(city) is none and opened.raised == saved.raised and opened.ticks == saved.ticks
+      saves.loss_of(city) is none
+        and opened.raised.size >= saved.raised.size
+        and opened.raised[..saved.raised.size] == saved.raised
+        and opened.ticks == saved.ticks
     }
   }
 
@@ -222,7 +233,12 @@ pub proof fn no_clamps_cost_a_city(saved: SavedGame, clamps: List<Int>) {
 }
 
 pub fn Saves.is_finished(self, city: City) -> Bool {
-  // Restoring a game is slow, so that's only done for a save that says it's finished.
+  // Restoring a game is slow, so that's only done for a save that looks finished.
   saved = @save_of(city) else return false
-  city.sites().all(site => saved.raised.has(site.building)) and @game_of(city).is_finished()
+  city.sites().all(site => saved.may_stand(site)) and @game_of(city).is_finished()
+}
+
+fn SavedGame.may_stand(self, site: Site) -> Bool {
+  @raised.has(site.building)
+    or @loose.count(place => site.footprint.contains(point_at(place))) >= site.building.grains
 }

@@ -105,14 +105,14 @@ test "a rotunda that's one grain short is still one grain short when it comes ba
   expect Saves { games: [SavedGame(game)] }.game_of(:aubade).progress()[1].lying == 549
 }
 
-type Move = stroke(Notch) | clamp(Notch) | unclamp
+type Move = stroke(Notch) | clamp(Notch) | unclamp | hold(List<Building>)
 type Moves = List<Move> where 1 <= it.size <= 6
 type Opening = Int where 0 <= it <= 10
 
 fn expect_to_come_back(game: Game) {
   back = Saves { games: [SavedGame(game)] }.game_of(game.city)
-  expect (back.tally(), back.raised, back.ticks, back.strokes)
-    == (game.tally(), game.raised, game.ticks, game.strokes)
+  expect (back.tally(), back.raised, back.held, back.ticks, back.strokes)
+    == (game.tally(), game.raised, game.held, game.ticks, game.strokes)
   expect back.progress().map(plot => plot.lying) == game.progress().map(plot => plot.lying)
   for fate in [Fate.loose, Fate.spilled] {
     restored = back.grains.filter(grain => grain.fate == fate)
@@ -125,11 +125,13 @@ fn expect_to_come_back(game: Game) {
 // In millionths of a radius, so that a hundred make one step of a saved place.
 type Hair = Int where -200 <= it <= 200
 
-// An outline includes the corners, where there's least room for a rounded place.
+// An outline includes the corners, where there's least room for a rounded place. So much sand can
+// only rest on a footprint that's held.
 test "a game comes back though all its sand is on the footprints' edges" (city: City, hair: Hair) {
   places = city.sites().flat_map(site => site.footprint.outline(margin: F64(hair) / 1e6))
   grains = List.filled_by(city.sand, i => Grain { at: places[i % places.size] })
-  expect_to_come_back(Game.restored(city, grains, [], 1, 1) else panic("it was refused"))
+  game = Game.restored(city, grains, [], 1, 1, held: Building.all) else panic("it was refused")
+  expect_to_come_back(game)
 }
 
 // Part of the solution is played first, so that there are buildings on the plate.
@@ -150,6 +152,10 @@ test "any play keeps sand out of the buildings, and comes back" (
       }
       :clamp(notch) => tools.set_clamp(notch)
       :unclamp => tools.remove_clamps()
+      :hold(buildings) => {
+        game.set_holds(buildings)
+        game.raise_ready()
+      }
     }
   }
 
@@ -161,4 +167,32 @@ test "a city that starts afresh doesn't get the clamps of its bad save" {
   expect Saves { games: [saved] }.clamps_of(:aubade) == [30, 33]
   saved.loose.truncate(5999)
   expect Saves { games: [saved] }.clamps_of(:aubade).is_empty()
+}
+
+test "a save from before there were holds opens with none" {
+  text = json.encode(Saves { games: [SavedGame { ..SavedGame(played()), held: ["rotunda"] }] })
+  expect json.decode<Saves>(text).game_of(:aubade).held == [Building.rotunda]
+  older = json.decode<Saves>(text.replace(`,"held":["rotunda"]`, "")).game_of(:aubade)
+  expect older.held.is_empty() and older.strokes == 2
+}
+
+test "a saved hold is ignored if its building stands, or isn't in the city" {
+  ignored = each("colonnade", "gate", "castle", "")
+  saved = SavedGame { ..SavedGame(played()), held: [ignored, "harbour"] }
+  saves = json.decode<Saves>(json.encode(Saves { games: [saved] }))
+  expect saves.game_of(:aubade).held == [Building.harbour] and saves.loss_of(:aubade) is none
+}
+
+test "a building that has its sand stands when its save opens, unless it's held" {
+  is_held = each(false, true)
+  saved = SavedGame {
+    ..SavedGame(Game(:aubade)),
+    raised: [:harbour, :colonnade, :observatory],
+    loose: List.filled(4490, (i16(0), i16(0))),
+    held: if is_held { ["rotunda"] } else { [] },
+  }
+
+  saves = Saves { games: [saved] }
+  expect saves.game_of(:aubade).raised.has(:rotunda) == not is_held
+  expect saves.game_of(:aubade).strokes == 0 and saves.is_finished(:aubade) == not is_held
 }
