@@ -25,8 +25,8 @@ main {
 aside {
   display: flex;
   flex-direction: column;
-  gap: 16px;
-  padding: 22px 22px 18px;
+  gap: 12px;
+  padding: 18px 22px 16px;
   overflow-y: auto;
 }
 
@@ -98,7 +98,7 @@ aside section h2 {
 
 .buildings {
   display: grid;
-  gap: 7px;
+  gap: 6px;
   margin: 0;
   padding: 0;
   list-style: none;
@@ -106,20 +106,35 @@ aside section h2 {
 
 .buildings li {
   display: grid;
-  grid-template-columns: 1fr auto;
+  grid-template: "name name toggles" "count reach toggles" "bar bar bar" / auto 1fr auto;
   align-items: baseline;
-  gap: 2px 8px;
   margin: 0;
 }
 
-.name { font: 1.02rem/1.2 var(--serif) }
-.count { color: var(--faint-ink); font-size: 0.8rem; font-variant-numeric: tabular-nums }
-.bar { display: flex; grid-column: 1 / -1; height: 4px; background: #e0d6bf }
+.name { grid-area: name; font: 1.02rem/1.1 var(--serif) }
+.count { grid-area: count; color: var(--faint-ink); font: 0.75rem/1.25 var(--font-sans); font-variant-numeric: tabular-nums }
+.bar { display: flex; grid-area: bar; height: 3px; background: #e0d6bf }
 .bar > div { background: var(--sand) }
 .enough .count { color: #226b39; font-weight: 700 }
 .enough .bar > div { background: #3a9457 }
 .raised .count { font-style: italic }
 .raised .bar > div { background: var(--ink) }
+
+.toggles { display: flex; grid-area: toggles; align-self: center; gap: 4px }
+
+.toggles button {
+  width: 42px;
+  height: 26px;
+  min-height: 0;
+  padding: 0;
+  border: 1px solid #a39578;
+  background: #faf6ea;
+  color: var(--ink);
+  font-size: 0.78rem;
+}
+
+.toggles button:hover { border-color: var(--ink) }
+.toggles button[aria-pressed="true"] { border-color: transparent; background: var(--ink); color: var(--paper) }
 
 .ledger .bar { height: 8px }
 .ledger div:nth-child(1) { --fate: var(--sand) }
@@ -210,4 +225,6 @@ dialog.help { width: min(36rem, 100vw - 24px) }
   .caption { top: 6px; padding: 5px 10px; font-size: 0.9rem }
   .plaque { bottom: 6px; padding: 6px 10px }
   .plaque h2 { display: none }
+  .toggles { gap: 8px; margin-bottom: 3px }
+  .toggles button { width: 60px; height: 44px; font-size: 0.9rem }
 }

@@ -11,7 +11,7 @@ pub view Caption() {
   <p class="caption" role="status">{@words}</p>
 }
 
-live ready = play.progress.filter(plot => plot.has_enough()).map(plot => plot.site.building)
+live ready = play.progress.filter(plot => plot.is_ready()).map(plot => plot.site.building)
 
 live words = if play.spare < 0 {
   "Too much sand has spilled to finish this city. {way_back()}"

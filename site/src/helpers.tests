@@ -1,7 +1,7 @@
 // Steps and questions that the page's tests share.
 import json
 import test_tabs { BrowserTab, TestColor, css, open_tab, wait }
-import ./game/cities { City }
+import ./game/cities { Building, City }
 import ./game/game { Game }
 import ./game/saves { SavedGame, Saves }
 import ./geometry { Point, Point3, lifted, point }
@@ -99,3 +99,12 @@ pub fn finish(tab: BrowserTab, city: City) {
 }
 
 pub fn caption(tab: BrowserTab) -> Text { tab.texts(css(".caption")).join("") }
+
+pub fn hold_button(building: Building) -> Text { "Hold the {building.title}" }
+
+pub fn toggle_hold(tab: BrowserTab, building: Building) { tab.click(hold_button(building)) }
+
+pub fn held(tab: BrowserTab) -> List<Text> { tab.texts(css("li:has(.hold[aria-pressed=true]) .name")) }
+
+// The counts, without what each building needs.
+pub fn lying(tab: BrowserTab) -> Text { counts(tab).map(words => words.cut(' ').0).join(", ") }

@@ -27,7 +27,7 @@ pub view Cities() {
     for city in City.all {
       <button class="plain" aria-pressed={city == play.game.city} on.click={play.visit(city)}>
         {city.title}
-        if play.finished_cities.has(city) { <span class="tick">" ✓"</span> }
+        if play.has_finished(city) { <span class="tick">" ✓"</span> }
       </button>
     }
   </div>
@@ -69,16 +69,30 @@ pub view Buildings() {
 }
 
 view Plot(plot: Progress) {
+  building = plot.site.building
+
   <li class.raised={plot.is_raised} class.enough={plot.has_enough()}>
-    <div class="name">{plot.site.building.title}</div>
+    <div class="name">{building.title}</div>
     <div class="count">
       if plot.is_raised {
         "raised"
       } else {
-        "{plot.lying.with_commas()} of {plot.site.building.grains}"
+        "{plot.lying.with_commas()} of {building.grains}"
       }
     </div>
     <div class="bar"><div style.width="{plot.share() * 100.0}%"></div></div>
+    if not plot.is_raised {
+      <div class="toggles">
+        <button
+          class="hold"
+          aria-label="Hold the {building.title}"
+          aria-pressed={plot.is_held}
+          on.click={if plot.is_held { play.release_hold(building) } else { play.hold(building) }}
+        >
+          "Hold"
+        </button>
+      </div>
+    }
   </li>
 }
 

@@ -19,7 +19,7 @@ pub const undo_steps = 60
 
 pub type Holder = key | pointer | architect
 
-// What one step of Undo brings back.
+// What one step of Undo brings back. The holds are part of the game.
 data Snapshot { game: Game, clamps: List<Notch> }
 
 // `before` is the tools as they were when a clamp was picked up, and `without` lacks that clamp.
@@ -44,7 +44,7 @@ pub var has_caught_up = false
 // What the player has to be told of the city's save, until the next one replaces it.
 pub var loss = loss_of(@saves.value.city)
 
-// The buildings that the latest stroke raised.
+// The buildings that the latest stroke or release raised.
 pub var just_raised = List<Building>()
 
 // Where the bow has been at each tick of this stroke.
@@ -67,7 +67,15 @@ pub live figure = @bowing.figure
 pub live tally = @game.tally()
 pub live progress = @game.progress()
 
-pub live finished_cities = City.all.filter(city => @saves.value.is_finished(city))
+live finished_saves = City.all.filter(city => @saves.value.is_finished(city))
+
+// A release during a stroke can finish the save before it finishes the game on the table.
+pub fn has_finished(city: City) -> Bool {
+  if city == @game.city { @is_finished } else { @finished_saves.has(city) }
+}
+
+// While the bow is up, no unheld building waits with enough sand.
+tested claim @is_bowing or not @progress.any(plot => plot.is_ready())
 
 // No proof can see a live value, so the figure that's drawn is checked throughout each page test.
 tested claim @figure == figure_of(@game, @tools)
@@ -82,12 +90,18 @@ pub fn accept_loss() {
   if @loss is not none { save() }
 }
 
-fn snapshot() -> Snapshot { Snapshot { game: @game, clamps: @tools.clamps } }
+// A clamp that's being carried hasn't moved until it's put down.
+fn clamps_at_rest() -> List<Notch> {
+  if @hand is :carrying(_, before, _) { before.clamps } else { @tools.clamps }
+}
+
+fn snapshot() -> Snapshot { Snapshot { game: @game, clamps: clamps_at_rest() } }
 
 fn save() {
-  // A stroke isn't saved until it ends, even if a clamp is moved during it.
-  at_rest = if @hand is :bowing(before, _) { before.game } else { @game }
-  (saved, played_from) = (SavedGame(at_rest, clamps: @tools.clamps), @revision)
+  // A stroke isn't saved until it ends, even if a clamp or a hold is changed during it.
+  var at_rest = if @hand is :bowing(before, _) { copy before.game } else { copy @game }
+  at_rest.set_holds(@game.held)
+  (saved, played_from) = (SavedGame(at_rest, clamps: clamps_at_rest()), @revision)
   if @saves.change(it => it.keep(saved, played_from)) {
     @revision = @saves.value.revision_of(@game.city)
     @has_caught_up = false
@@ -168,6 +182,31 @@ pub fn place_clamps(notches: [Notch], is_handover: Bool) {
   change_clamps(it => it.place_clamps(notches))
 }
 
+pub fn hold(building: Building) {
+  @game.set_holds(@game.held + [building])
+  save()
+
+  // This comes last, so that the architect's stroke can't raise the building as it's cut short.
+  hints.forget()
+}
+
+pub fn release_hold(building: Building) {
+  hints.forget()
+  before = snapshot()
+  @game.set_holds(@game.held.filter(other => other != building))
+  if not @is_bowing { raise_released(before) }
+  save()
+}
+
+// If anything rises, that's a step of Undo, which goes back to `before`.
+fn raise_released(take before: Snapshot) -> ignorable Bool {
+  risen = @game.raise_ready()
+  if risen.is_empty() { return false }
+  @history.record(before)
+  @just_raised = risen
+  true
+}
+
 // With `for_ticks`, the bow lifts by itself after exactly that long.
 pub fn lower_bow(holder: Holder, for_ticks: Size? = none) {
   if @hand is not :empty or @game.is_finished() { return }
@@ -194,6 +233,9 @@ pub fn let_go() {
       @just_raised = @game.settle()
       hints.stroke_ended(@path, not @just_raised.is_empty())
       save()
+    } else {
+      // That was too quick to be a stroke, but a building may have been released during it.
+      if raise_released(before.value) { save() }
     }
     :carrying(_, before, _) => save_if_moved(before.clamps)
   }

@@ -28,7 +28,8 @@ fn draw_tag(painter: Painter, plot: Progress) {
 
   pen = painter.pen
   pen.font = "italic {size}px {serif}"
-  title = plot.site.building.title
+  name = plot.site.building.title
+  title = if plot.is_held { "{name}, held" } else { "{name}" }
   (width, height) = (pen.measure_text(title).width + size, size * 1.4)
   (left, top) = (at.x - width / 2.0, at.y + 3.0)
   pen.fill_style = "#10151bc8"
