@@ -21,9 +21,13 @@ pub const commands: List<Command<Action>> = [
 
 var listener = shortcuts.Listener()
 
+// Space that went down for the bow mustn't press a button that's clicked while it's held.
+var is_space_for_bow = false
+
 // `is_on_table` is false when a button has the focus, since Space has to press that.
 pub fn press(event: KeyEvent, is_on_table: Bool) {
-  if event.key == " " and is_on_table {
+  if event.key == " " and not event.repeat { @is_space_for_bow = is_on_table }
+  if event.key == " " and (is_on_table or @is_space_for_bow) {
     event.prevent_default()
     if event.repeat { return }
     hints.stand_back()
@@ -36,7 +40,9 @@ pub fn press(event: KeyEvent, is_on_table: Bool) {
 }
 
 pub fn release(event: KeyEvent) {
-  if event.key == " " { play.release(:key) }
+  if event.key != " " { return }
+  if @is_space_for_bow { event.prevent_default() }
+  play.release(:key)
 }
 
 fn run(action: Action) {

@@ -1,5 +1,5 @@
 import test_tabs { BrowserTab, css, wait }
-import ./helpers { counts, ledger, open_studio, plate, stroke }
+import ./helpers { counts, held, hold_button, ledger, open_studio, plate, stroke, toggle_hold }
 
 with test_tabs
 
@@ -34,11 +34,11 @@ test "a key that's held goes on moving the bow, but does anything else just once
   tab = open_studio()
   tab.resize(360, 640)
   for notch in [40, 6] { stroke(tab, notch, 250ms) }
-  held = command.keys.replace("mod", "ctrl").split('+').list().map(key => "{key}")
-  for key in held { tab.key_down(key) }
+  down = command.keys.replace("mod", "ctrl").split('+').list().map(key => "{key}")
+  for key in down { tab.key_down(key) }
   wait(500ms)
   pressed_once = all_that_shows(tab)
-  for _ in 0..7 { tab.key_repeat(held[held.size - 1]) }
+  for _ in 0..7 { tab.key_repeat(down[down.size - 1]) }
   expect (all_that_shows(tab) != pressed_once) == (command.id is :step(_))
 }
 
@@ -72,4 +72,28 @@ test "a stroke doesn't carry on in another city, or behind the help" {
   resting = counts(tab)
   wait(500ms)
   expect counts(tab) == resting
+}
+
+test "Space works a toggle that has the focus, and the game's keys outlast that toggle" {
+  set_time_limit(2m)
+  tab = open_studio()
+  tab.press_in(hold_button(:colonnade), "space")
+  expect held(tab) == ["Colonnade"] and tab.is_disabled("Undo")
+  stroke(tab, 6, 2s)
+  tab.press_in(hold_button(:colonnade), "space")
+  expect counts(tab)[0] == "raised"
+  tab.press("ctrl+z")
+  expect held(tab) == ["Colonnade"]
+}
+
+test "Space that's held for the bow doesn't press a toggle that takes the focus meanwhile" {
+  set_time_limit(2m)
+  tab = open_studio()
+  tab.key_down("space")
+  wait(1s)
+  toggle_hold(tab, :colonnade)
+  for _ in 0..each(0, 3) { tab.key_repeat("space") }
+  wait(1s)
+  tab.key_up("space")
+  expect held(tab) == ["Colonnade"] and counts(tab)[0] == "873 of 650"
 }
