@@ -9,7 +9,7 @@ pub const most_strokes = 30
 claim most_strokes < play.undo_steps
 
 // Why the architect has stopped short of finishing the city.
-pub type Halt = stumped | resting
+pub type Halt = stumped | resting | all_held
 
 // The strokes that are still to be made.
 pub var advice: Advice? = none
@@ -48,12 +48,15 @@ pub action play_on() {
   }
 }
 
-fn rest() { (@advice, @halt) = (none, :resting) }
+fn rest() {
+  (@advice, @halt) = (none, if play.is_all_held { :all_held } else { :resting })
+}
 
 // Rehearsing can take a second, so it's done off the page's own thread where that's possible.
 fn think() {
   play.let_go()
   play.accept_loss()
+  if play.is_all_held { return rest() }
   @halt = none
   (game, clamps) = (copy play.game, copy play.tools.clamps)
   answer = await worker.run(() => architect.advise(game, clamps))

@@ -4,8 +4,8 @@ import ./game/sand { Grain }
 import ./game/saves { SavedGame }
 import ./geometry { lifted, point }
 import ./helpers {
-  caption, color_at, counts, is_clamp_drawn, ledger, load_save, open_studio, point_to, stroke,
-  strokes_saved,
+  caption, color_at, counts, held, is_clamp_drawn, toggle_hold, ledger, load_save, open_studio,
+  point_to, stroke, strokes_saved,
 }
 
 with test_tabs
@@ -199,4 +199,59 @@ test "another press allows 30 more strokes, and the player can carry on from the
   for _ in 0..2 { play_until_it_rests(tab) }
   stroke(tab, 6, 250ms)
   expect strokes_saved(tab) == 61 and not caption(tab).starts_with("The architect rests")
+}
+
+const all_held = "Every building that’s left is held. Release one to go on."
+
+test "the architect builds round a hold, and then says that all that's left is held" {
+  set_time_limit(5m)
+  tab = open_studio()
+  tab.resize(700, 500)
+  toggle_hold(tab, :rotunda)
+  tab.click("Hint")
+  wait(500ms)
+  expect caption(tab).starts_with("For the ") and not caption(tab).contains("Rotunda")
+  tab.click("Play for me")
+  while is_playing(tab) { wait(1s) }
+  expect tab.texts(css(".raised .name")) == ["Colonnade", "Observatory", "Harbour"]
+  expect held(tab) == ["Rotunda"] and caption(tab) == all_held
+}
+
+test "with all that's left held, the architect makes no stroke or mark, and moves no clamp" {
+  set_time_limit(2m)
+  tab = open_studio()
+  load_save(tab, helpers.stranded())
+  toggle_hold(tab, :harbour)
+  tab.click(each("Hint", "Play for me"))
+  wait(2s)
+  expect caption(tab) == all_held and not is_playing(tab) and tab.is_disabled("Undo")
+  expect helpers.has_clamps(tab, "0 clamps")
+  for notch in 2..120 by 4 { expect not is_marked(tab, notch) }
+  toggle_hold(tab, :harbour)
+  expect caption(tab) != all_held
+}
+
+test "a hold or a release clears a hint, and stops the architect even in the middle of a stroke" {
+  set_time_limit(3m)
+  (button, is_release) = (each("Hint", "Play for me"), each(false, true))
+  tab = open_studio()
+  if is_release { toggle_hold(tab, :harbour) }
+  tab.click(button)
+  wait(1250ms)
+  expect is_marked(tab, 42)
+  toggle_hold(tab, :harbour)
+  resting = counts(tab)
+  wait(1s)
+  expect counts(tab) == resting and not is_playing(tab) and not is_marked(tab, 42)
+  expect not caption(tab).contains("green mark")
+}
+
+test "a hold is in time for a building that the architect's stroke has already filled" {
+  set_time_limit(2m)
+  tab = open_studio()
+  tab.click("Play for me")
+  expect becomes_true(5s, () => tab.texts(css(".enough .name")) == ["Rotunda"])
+  toggle_hold(tab, :rotunda)
+  wait(1s)
+  expect held(tab) == ["Rotunda"] and ledger(tab)[1] == "0"
 }

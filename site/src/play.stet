@@ -58,6 +58,7 @@ pub live is_bowing = @hand is :bowing(_, _)
 pub live is_carrying = @hand is :carrying(_, _, _)
 pub live can_undo = @history.can_undo()
 pub live is_finished = @game.is_finished()
+pub live is_all_held = not @is_finished and @game.unheld().is_empty()
 pub live spare = @game.spare()
 pub live note = rim.note_at(@tools.bow)
 pub live load = @game.load(@tools.clamps)

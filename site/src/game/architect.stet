@@ -50,9 +50,10 @@ data Rehearsal { advice: Advice, pinch: List<Grain>, fullness: F64 = 0.0, merit:
 // What stays the same through every rehearsal.
 data Studio { sites: List<Site>, walls: List<Footprint>, loose: F64, spare: F64, tick: Int }
 
-// Returns none if the city is finished or no longer can be, or if the best idea would lose it.
+// Returns none if no building is free to rise, if the city can no longer be finished, or if the
+// best idea would lose it.
 pub fn advise(game: Game, clamps: [Notch]) -> Advice? {
-  if game.is_finished() or game.spare() < 0 { return none }
+  if game.unheld().is_empty() or game.spare() < 0 { return none }
   var advice = best_idea(game, clamps)
   advice.notches.truncate(safe_strokes(game, advice))
   if advice.notches.is_empty() { none } else { advice }
@@ -83,7 +84,7 @@ fn best_idea(game: Game, clamps: [Notch]) -> Advice {
 
 fn best_rehearsal(game: Game, clamps: [Notch]) -> Rehearsal {
   studio = Studio {
-    sites: game.waiting(),
+    sites: game.unheld(),
     walls: game.walls(),
     loose: F64(game.tally().loose),
     spare: F64(game.spare()),

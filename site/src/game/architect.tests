@@ -65,3 +65,19 @@ test "each city has a written solution, which doesn't depend on the architect" {
 
   expect game.is_finished()
 }
+
+test "the architect works only toward unheld buildings, and has no advice once they stand" {
+  set_time_limit(5m)
+  var game = Game(each(City.all))
+  held = game.city.sites()[..each(1, 3)].map(site => site.building)
+  game.set_holds(held)
+  var clamps = List<Notch>()
+  for _ in 0..40 {
+    advice = advise(game, clamps) else break
+    expect not held.has(advice.toward)
+    follow(edit game, advice)
+    clamps = advice.clamps
+  }
+
+  expect game.waiting().map(site => site.building) == held and advise(game, clamps) is none
+}

@@ -116,6 +116,9 @@ pub fn Game.waiting(self) -> List<Site> {
   @city.sites().filter(site => not @raised.has(site.building))
 }
 
+// The sites that could rise next.
+pub fn Game.unheld(self) -> List<Site> { @waiting().filter(site => not @held.has(site.building)) }
+
 // How one site stands. `lying` is how many loose grains are on its footprint.
 pub data Progress { site: Site, is_raised: Bool, is_held: Bool, lying: Size }
 
