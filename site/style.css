@@ -207,6 +207,19 @@ dialog.help { width: min(36rem, 100vw - 24px) }
 
 .plaque h2 { margin: 0; font: italic 400 1.5rem/1.1 var(--serif) }
 .plaque p { margin: 0 14px 0 0; color: var(--faint-ink); font: 0.95rem/1.4 var(--serif) }
+
+.plaque ol {
+  display: flex;
+  flex-wrap: wrap;
+  gap: 0 10px;
+  max-width: 25rem;
+  margin: 2px 14px 0 0;
+  padding: 0;
+  font: 0.9rem/1.35 var(--serif);
+  list-style-position: inside;
+}
+
+.plaque li { margin: 0; padding: 0 }
 .plaque button { min-width: 5.5rem }
 
 /* In a window that's taller than it's wide, the table comes between the title and the rest. */

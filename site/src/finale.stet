@@ -54,6 +54,9 @@ pub view Plaque() {
         "Sung in {play.game.strokes.with_noun("stroke", "strokes")}, "
         "with {play.tally.spilled.with_noun("grain", "grains")} spilled"
       </p>
+      <ol aria-label="The order of building">
+        for building in play.game.raised { <li>{building.title}</li> }
+      </ol>
     </div>
     <button on.click={if @is_flying { @flight = none } else { take_off() }}>
       if @is_flying { "Land" } else { "Fly over" }

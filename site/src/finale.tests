@@ -1,7 +1,10 @@
 import test_tabs { BrowserTab, css, wait }
+import ./game/cities { Building }
 import ./game/game { Game }
 import ./game/saves { SavedGame }
-import ./helpers { caption, counts, ledger, load_save, open_studio, solution_of, stroke }
+import ./helpers {
+  caption, counts, ledger, load_save, open_studio, solution_of, stroke, toggle_hold,
+}
 
 with test_tabs
 
@@ -43,4 +46,47 @@ test "the camera stays put for someone who prefers less motion, and Undo reopens
   expect tab.is_visible("Fly over")
   tab.click("Undo")
   expect tab.count(css(".plaque")) == 0 and counts(tab).count(words => words == "raised") == 3
+}
+
+fn order_shown(tab: BrowserTab) -> Text { tab.texts(css(".plaque li")).join(", ") }
+
+test "releasing the last building starts the flyover, and the plaque has the order of building" {
+  set_time_limit(3m)
+  tab = open_studio()
+  toggle_hold(tab, :observatory)
+  helpers.finish(tab, :aubade)
+  expect ledger(tab) == ["4,237", "1,620", "143"] and counts(tab)[2] == "712 of 440"
+  expect tab.count(css(".tick")) == 0
+  tab.click("Hint")
+  wait(250ms)
+  expect caption(tab) == "Every building that’s left is held. Release one to go on."
+  toggle_hold(tab, :observatory)
+  wait(250ms)
+  expect ledger(tab) == ["3,797", "2,060", "143"] and tab.is_visible("Land")
+  for _ in 0..2 {
+    expect tab.texts(css(".plaque p")) == ["Sung in 11 strokes, with 143 grains spilled"]
+    expect order_shown(tab) == "Rotunda, Colonnade, Harbour, Observatory"
+    expect tab.is_visible("Aubade ✓")
+    tab.reload()
+  }
+}
+
+test "buildings released in one stroke finish the city when it ends, and in the plan's order" {
+  set_time_limit(2m)
+  heaps = List.filled(2000, (i16(0), i16(6800))) + List.filled(3140, (i16(0), i16(0)))
+  tab = open_studio()
+  load_save(tab, SavedGame {
+    ..SavedGame(Game(:aubade)),
+    raised: [:harbour, :observatory],
+    loose: heaps,
+    held: ["colonnade", "rotunda"],
+  })
+
+  tab.key_down("space")
+  for building in [Building.rotunda, Building.colonnade] { toggle_hold(tab, building) }
+  wait(250ms)
+  expect tab.count(css(".tick")) == 0 and tab.count(css(".plaque")) == 0
+  tab.key_up("space")
+  expect order_shown(tab) == "Harbour, Observatory, Colonnade, Rotunda"
+    and tab.is_visible("Aubade ✓")
 }

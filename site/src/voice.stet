@@ -16,7 +16,7 @@ live setting = storage.slot("sound", true)
 pub live is_on = @setting.value
 pub live hertz = vibration.pitch_of(play.tools.bow, play.load) * hertz_per_pitch
 
-// A browser allows sound only after a click or a key press, so this is made for the first stroke.
+// A browser allows sound only after a click or a key press, so this is made when it's first needed.
 var voice: Voice? = none
 
 pub fn toggle() { @setting.set(not @is_on) }
@@ -38,11 +38,15 @@ fn new_voice() -> Voice {
   Voice { context, tones, volume }
 }
 
+fn find_voice() {
+  if @voice is none and window.supports("AudioContext") { @voice = new_voice() }
+}
+
 task sing {
   restart on play.is_bowing, @hertz, @is_on
 
   is_heard = play.is_bowing and @is_on
-  if is_heard and @voice is none and window.supports("AudioContext") { @voice = new_voice() }
+  if is_heard { find_voice() }
   singer = @voice else return
   now = singer.context.current_time
   if is_heard {
@@ -63,6 +67,9 @@ task chime {
   restart on play.just_raised
 
   if play.just_raised.is_empty() or not @is_on { return }
+
+  // A release can raise a building before this visit's first stroke.
+  find_voice()
   context = @voice?.context else return
   chord = [523.25, 659.25, 783.99, 1046.5, 1318.5, 1568.0]
   for i, frequency in chord[..if play.is_finished { 6 } else { 3 }] {
