@@ -230,6 +230,11 @@ pub fn Game.setup(self, tools: Tools) -> Setup {
   Setup { city: @city, raised: @raised, bow: tools.bow, clamps: tools.clamps }
 }
 
+// As it would be if the tried buildings stood too.
+pub fn Game.trial_setup(self, tools: Tools, tried: [Building]) -> Setup {
+  Setup { ..@setup(tools), raised: @raised + tried }
+}
+
 fn Setup.figure(self) -> Figure { Figure(@bow, load_of(@city, @raised, @clamps)) }
 
 // A figure is too slow to work out for each frame, so the page keeps one, with its setup.
@@ -246,6 +251,20 @@ pub proof fn kept_figure_is_the_games(game: Game, tools: Tools) {
   claim if Bowing(game.setup(tools)) returns kept {
     if game.figure(tools.bow, tools.clamps) returns own { identical(kept.figure, own) }
   }
+}
+
+// `later` is any game of this city in which just the tried buildings have risen too.
+pub proof fn trial_foretells_the_figure(game: Game, tried: [Building], later: Game, tools: Tools) {
+  require later.city == game.city
+  require every building: Building {
+    later.raised.has(building) == (game.raised.has(building) or tried.has(building))
+  }
+
+  claim if Bowing(game.trial_setup(tools, tried)) returns foretold {
+    if Bowing(later.setup(tools)) returns real { identical(foretold.figure, real.figure) }
+  }
+
+  same_sites_among(game.city.sites(), game.raised + tried, later.raised)
 }
 
 // This is how the page moves the sand. It panics if the page's figure is out of date.

@@ -113,3 +113,21 @@ test "the sand on a held footprint weighs nothing, and moves as if there were no
     expect holding.grains == free.grains
   }
 }
+
+test "a trial has the very lines that come once just those buildings have risen too" (
+  city: City,
+  standing: List<Building>,
+  tried: List<Building>,
+  bow: Notch,
+  clamp: Notch?,
+) {
+  var tools = Tools(), game = brimming(city)
+  if clamp is some(notch) { tools.set_clamp(notch) }
+  tools.move_bow(bow)
+  game.set_holds(Building.all.filter(building => not standing.has(building)))
+  game.raise_ready()
+  foretold = Bowing(game.trial_setup(tools, tried)).figure
+  game.set_holds(game.held.filter(building => not tried.has(building)))
+  game.raise_ready()
+  expect foretold == game.figure(tools.bow, tools.clamps)
+}
