@@ -8,6 +8,7 @@
   --faint-ink: #6b6152;
   --rule: #d5cab2;
   --sand: #d9a948;
+  --trial: #a3267a;
   --serif: "Iowan Old Style", "Palatino Linotype", Palatino, Georgia, serif;
   --font-heading: var(--serif);
   --radius: 4px;
@@ -113,6 +114,7 @@ aside section h2 {
 
 .name { grid-area: name; font: 1.02rem/1.1 var(--serif) }
 .count { grid-area: count; color: var(--faint-ink); font: 0.75rem/1.25 var(--font-sans); font-variant-numeric: tabular-nums }
+.reach { grid-area: reach; margin-left: 6px; color: var(--trial); font: italic 0.82rem/1 var(--serif); white-space: nowrap }
 .bar { display: flex; grid-area: bar; height: 3px; background: #e0d6bf }
 .bar > div { background: var(--sand) }
 .enough .count { color: #226b39; font-weight: 700 }
@@ -135,6 +137,7 @@ aside section h2 {
 
 .toggles button:hover { border-color: var(--ink) }
 .toggles button[aria-pressed="true"] { border-color: transparent; background: var(--ink); color: var(--paper) }
+.toggles .try[aria-pressed="true"] { background: var(--trial) }
 
 .ledger .bar { height: 8px }
 .ledger div:nth-child(1) { --fate: var(--sand) }

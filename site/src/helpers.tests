@@ -108,3 +108,5 @@ pub fn held(tab: BrowserTab) -> List<Text> { tab.texts(css("li:has(.hold[aria-pr
 
 // The counts, without what each building needs.
 pub fn lying(tab: BrowserTab) -> Text { counts(tab).map(words => words.cut(' ').0).join(", ") }
+
+pub fn toggle_try(tab: BrowserTab, building: Building) { tab.click("Try the {building.title}") }

@@ -5,6 +5,7 @@ import ./game/game { Progress }
 import ./help { HelpButton }
 import ./hints
 import ./play
+import ./trials
 import ./viewpoint
 import ./voice
 
@@ -80,9 +81,18 @@ view Plot(plot: Progress) {
         "{plot.lying.with_commas()} of {building.grains}"
       }
     </div>
+    if trials.in_reach.has(building) { <div class="reach">"comes in reach"</div> }
     <div class="bar"><div style.width="{plot.share() * 100.0}%"></div></div>
     if not plot.is_raised {
       <div class="toggles">
+        <button
+          class="try"
+          aria-label="Try the {building.title}"
+          aria-pressed={trials.tried.has(building)}
+          on.click={trials.toggle(building)}
+        >
+          "Try"
+        </button>
         <button
           class="hold"
           aria-label="Hold the {building.title}"

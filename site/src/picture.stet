@@ -31,7 +31,6 @@ var clock = 0.0
 var ringing = 0.0
 
 live city = play.game.city
-live still_lines = play.figure.still_lines()
 live dial_figures = Note.all.map(note => dial_figure(note, play.load).still_lines())
 
 // If a clamp is in the way, the figure is the one from where the bow would stop.
@@ -92,7 +91,7 @@ pub fn draw_life(painter: Painter, models: HTMLCanvasElement) {
 
 fn draw_work(painter: Painter, models: HTMLCanvasElement) {
   dial.highlight(painter, play.note)
-  bow.draw_still_lines(painter, @still_lines, 1.0 - @ringing)
+  bow.draw_still_lines(painter, play.still_lines, 1.0 - @ringing)
   for at in clamp_places().filter(at => at.y > 0.0) { clamps.draw(painter, at) }
   draw_city(painter, models)
   for at in clamp_places().filter(at => at.y <= 0.0) { clamps.draw(painter, at) }

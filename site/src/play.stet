@@ -11,6 +11,7 @@ import ./hints
 import ./plate/figure { Figure }
 import ./plate/hopping { ticks_per_second }
 import ./plate/rim { Notch }
+import ./trials
 
 // A clamp grips the rim once it's carried this close.
 const gripping_range = 0.25
@@ -65,6 +66,7 @@ pub live load = @game.load(@tools.clamps)
 live setup = @game.setup(@tools)
 live bowing = Bowing(@setup)
 pub live figure = @bowing.figure
+pub live still_lines = @figure.still_lines()
 pub live tally = @game.tally()
 pub live progress = @game.progress()
 
@@ -156,6 +158,7 @@ pub fn visit(city: City) {
   })
 
   @tools = Tools()
+  trials.end_all()
   restore(city)
 }
 
@@ -278,6 +281,7 @@ fn clear_plate(agreed: Game) {
   @game = Game(@game.city)
   @tools = Tools()
   @just_raised = []
+  trials.end_all()
   hints.forget()
   save()
 }
