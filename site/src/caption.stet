@@ -57,7 +57,9 @@ fn between_strokes() -> Text {
     return "The architect rests after {hints.most_strokes} strokes. Carry on, or press Play for me again."
   }
 
-  if hints.halt == :all_held { return "Every building that’s left is held. Release one to go on." }
+  if hints.halt == :all_held {
+    return "Every building that’s left is held. Release one to go on."
+  }
 
   if play.loss == :unreadable {
     return "Your saved cities couldn’t be read, so they start afresh."

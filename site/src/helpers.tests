@@ -104,7 +104,9 @@ pub fn hold_button(building: Building) -> Text { "Hold the {building.title}" }
 
 pub fn toggle_hold(tab: BrowserTab, building: Building) { tab.click(hold_button(building)) }
 
-pub fn held(tab: BrowserTab) -> List<Text> { tab.texts(css("li:has(.hold[aria-pressed=true]) .name")) }
+pub fn held(tab: BrowserTab) -> List<Text> {
+  tab.texts(css("li:has(.hold[aria-pressed=true]) .name"))
+}
 
 // The counts, without what each building needs.
 pub fn lying(tab: BrowserTab) -> Text { counts(tab).map(words => words.cut(' ').0).join(", ") }

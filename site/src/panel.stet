@@ -75,11 +75,7 @@ view Plot(plot: Progress) {
   <li class.raised={plot.is_raised} class.enough={plot.has_enough()}>
     <div class="name">{building.title}</div>
     <div class="count">
-      if plot.is_raised {
-        "raised"
-      } else {
-        "{plot.lying.with_commas()} of {building.grains}"
-      }
+      if plot.is_raised { "raised" } else { "{plot.lying.with_commas()} of {building.grains}" }
     </div>
     if trials.in_reach.has(building) { <div class="reach">"comes in reach"</div> }
     <div class="bar"><div style.width="{plot.share() * 100.0}%"></div></div>

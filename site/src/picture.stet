@@ -23,6 +23,8 @@ import ./scene/metal
 import ./scene/painter { Painter }
 import ./scene/people { Person }
 import ./scene/skyline
+import ./scene/trial
+import ./trials
 import ./viewpoint
 
 var clock = 0.0
@@ -31,6 +33,7 @@ var clock = 0.0
 var ringing = 0.0
 
 live city = play.game.city
+live dashed_lines = trial.joined(trials.still_lines)
 live dial_figures = Note.all.map(note => dial_figure(note, play.load).still_lines())
 
 // If a clamp is in the way, the figure is the one from where the bow would stop.
@@ -91,7 +94,13 @@ pub fn draw_life(painter: Painter, models: HTMLCanvasElement) {
 
 fn draw_work(painter: Painter, models: HTMLCanvasElement) {
   dial.highlight(painter, play.note)
+  for site in @city.sites() {
+    if trials.tried.has(site.building) { trial.draw_tried(painter, site.footprint) }
+    if trials.in_reach.has(site.building) { trial.draw_lit(painter, site.footprint) }
+  }
+
   bow.draw_still_lines(painter, play.still_lines, 1.0 - @ringing)
+  trial.draw_lines(painter, @dashed_lines, 1.0 - @ringing)
   for at in clamp_places().filter(at => at.y > 0.0) { clamps.draw(painter, at) }
   draw_city(painter, models)
   for at in clamp_places().filter(at => at.y <= 0.0) { clamps.draw(painter, at) }

@@ -3,7 +3,9 @@ import ./game/cities { Site }
 import ./game/game { Game }
 import ./game/saves { SavedGame }
 import ./geometry { lifted, point }
-import ./helpers { color_at, load_save, open_studio, pixel_of, point_to, stroke }
+import ./helpers {
+  color_at, load_save, open_studio, pixel_of, point_to, stroke, toggle_hold, toggle_try,
+}
 import ./plate/vibration { Weight }
 
 with test_tabs
@@ -158,4 +160,79 @@ test "a building that's undone leaves the picture" {
   tab.click("Undo")
   wait(250ms)
   expect color_at(tab, dome) == poured
+}
+
+fn is_pink(color: TestColor) -> Bool {
+  color.a > 40 and color.r > color.g + 30 and color.b > color.g + 20
+}
+
+// Every end of one figure's pieces that's clear of the other's, in a part of Aubade that no
+// footprint, tag or model covers.
+fn open_places(figure: Figure, other: Figure) -> List<Point> {
+  avoided = other.still_lines()
+  ends = figure.still_lines().map(line => line.to)
+  places = ends.filter(at => avoided.all(line => (line.to - at).length() > 0.04))
+  places.filter(at => at.y < -0.45 and -0.25 < at.x < 0.3 and at.length() < 0.95)
+}
+
+fn share_of(tab: BrowserTab, places: [Point], is_wanted: fn(TestColor) -> Bool) -> F64 {
+  F64(places.count(at => is_wanted(color_at(tab, lifted(at, 0.0))))) / F64(places.size)
+}
+
+test "the dashed lines lie where the blue ones do once the tried building has risen" {
+  set_time_limit(3m)
+  (later, now) = (Figure(40, colonnade), Figure(40, Load {}))
+  (loaded, bare) = (open_places(later, now), open_places(now, later))
+  tab = open_studio()
+  toggle_try(tab, :colonnade)
+  point_to(tab, rim.place_of(40))
+  wait(250ms)
+
+  // Some of the places fall between two dashes.
+  expect 0.4 < share_of(tab, loaded, is_pink) < 0.95 and share_of(tab, bare, is_pink) == 0.0
+  expect share_of(tab, bare, is_blue) > 0.8 and share_of(tab, loaded, is_blue) == 0.0
+  stroke(tab, 6, 2s)
+  point_to(tab, rim.place_of(40))
+  wait(500ms)
+  expect share_of(tab, loaded, is_blue) > 0.8 and share_of(tab, loaded, is_pink) == 0.0
+}
+
+// All the sand is in one heap, out of the way.
+fn open_swept() -> BrowserTab {
+  tab = open_studio()
+  load_save(tab, SavedGame {
+    ..SavedGame(Game(:aubade)),
+    loose: List.filled(6000, (i16(-3000), i16(3000))),
+  })
+
+  wait(250ms)
+  tab
+}
+
+test "a tried footprint is tinted, and one that comes in reach is lit" {
+  set_time_limit(2m)
+  [_, rotunda, observatory, harbour] = City.aubade.sites()
+      .map(site => lifted(site.footprint.center, 0.0))
+    else panic("the plan has changed")
+  tab = open_swept()
+  toggle_try(tab, :observatory)
+  point_to(tab, rim.place_of(19))
+  wait(250ms)
+  lit = color_at(tab, harbour)
+  expect is_pink(color_at(tab, observatory))
+    and color_at(tab, rotunda + lifted(point(0.1, 0.1), 0.0)).a == 0
+  expect lit.a > 40 and min(lit.r, min(lit.g, lit.b)) > 240
+  point_to(tab, rim.place_of(20))
+  wait(250ms)
+  expect color_at(tab, harbour).a == 0
+}
+
+// A test can't read a canvas's words, but a longer tag covers more of the plate.
+test "a held building's tag has room for another word" {
+  tab = open_swept()
+  corner = pixel_of(tab, lifted(point(0.0, -0.16), 0.0)) + point(42.0, 6.0)
+  expect tab.color_at(helpers.plate(), corner.x, corner.y).a == 0
+  toggle_hold(tab, :rotunda)
+  wait(250ms)
+  expect tab.color_at(helpers.plate(), corner.x, corner.y).a > 150
 }

@@ -18,6 +18,13 @@ pub fn Painter.trace(self, corners: [Point3]) {
   for pixel in pixels { @pen.line_to(pixel.x, pixel.y) }
 }
 
+// Adds a line through these points, which doesn't return to the first.
+pub fn Painter.trace_open(self, points: [Point3]) {
+  for i, pixel in @camera.pixels_of(points) {
+    if i == 0 { @pen.move_to(pixel.x, pixel.y) } else { @pen.line_to(pixel.x, pixel.y) }
+  }
+}
+
 // Adds a straight line to the pen's path.
 pub fn Painter.trace_line(self, from: Point3, to: Point3) {
   [start, end, ..] = @camera.pixels_of([from, to]) else return
