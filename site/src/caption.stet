@@ -93,6 +93,7 @@ const tips = [
   "Sand runs to the nearest line, so bunch it with one figure and carry it with the next.",
   "If no line goes your way, drag a red clamp to the rim for a new set of figures.",
   "Where a line runs off the rim, sand will follow it. Keep those strokes short.",
+  "Try a building to see how it would bend the lines. Hold one to keep it from rising yet.",
 ]
 
 table story_of(building: Building) -> Str {

@@ -38,6 +38,16 @@ view Help(on.close) {
       "Every building weighs on the plate and warps every figure, so the order matters. "
       "Drag a clamp to the rim to change the figures again, and drag it off to change them back."
     </p>
+    <p>
+      <strong>"Try. "</strong>
+      "Press Try beside a building, and pink dashes show where the lines would lie if it stood. "
+      "A footprint that they alone cross is lit, and comes in reach. It’s only a look."
+    </p>
+    <p>
+      <strong>"Hold. "</strong>
+      "Press Hold, and a building won’t rise, however much sand it has. "
+      "Press it again to release the building, which rises at once if it has enough."
+    </p>
     <p><strong>"Keys. "</strong>"Hold " <shortcuts.KeyCaps keys="space"/> " to bow."</p>
     <shortcuts.Sheet commands={keys.commands}/>
   </dialog.Dialog>

@@ -1,4 +1,6 @@
 import test_tabs { BrowserTab, css, wait }
+import ./game/game { Game }
+import ./game/saves { SavedGame }
 import ./helpers {
   caption, drag, ledger, lying, open_studio, point_to, stroke, toggle_hold, toggle_try,
 }
@@ -98,4 +100,13 @@ test "trying leaves a hint, the architect and the plate's pitch alone" {
   for button in ["Play for me", "Undo", "Undo"] { tab.click(button) }
   helpers.start_stroke(tab, 114)
   expect being_tried(tab) == ["Harbour"] and caption(tab).starts_with("The Crown, at 1347 Hz.")
+}
+
+test "How to play and a tip explain both toggles" {
+  set_time_limit(2m)
+  tab = open_studio()
+  helpers.load_save(tab, SavedGame { ..SavedGame(Game(:aubade)), strokes: 13 })
+  expect caption(tab).contains("Try a building") and caption(tab).contains("Hold one")
+  tab.click("How to play")
+  expect tab.has_text(css("dialog"), "Press Try") and tab.has_text(css("dialog"), "Press Hold")
 }
