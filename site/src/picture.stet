@@ -94,6 +94,7 @@ pub fn draw_life(painter: Painter, models: HTMLCanvasElement) {
 
 fn draw_work(painter: Painter, models: HTMLCanvasElement) {
   dial.highlight(painter, play.note)
+  dial.draw_slips(painter)
   for site in @city.sites() {
     if trials.tried.has(site.building) { trial.draw_tried(painter, site.footprint) }
     if trials.in_reach.has(site.building) { trial.draw_lit(painter, site.footprint) }

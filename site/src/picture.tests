@@ -236,3 +236,21 @@ test "a held building's tag has room for another word" {
   wait(250ms)
   expect tab.color_at(helpers.plate(), corner.x, corner.y).a > 150
 }
+
+// How many rows of pixels have ink, in the middle of the slip that's below a near medallion.
+fn height_of_name(tab: BrowserTab, note: Note) -> Int {
+  top = pixel_of(tab, lifted(rim.place_of(note.middle()) * 1.185 - point(0.0, 0.108), desk.height))
+  rows = List.filled_by(15, down => top.y + 3.0 + F64(down))
+  rows.count(y => List.filled_by(12, across => top.x - 12.0 + F64(across)).any(x => {
+    color = tab.color_at(helpers.plate(), x, y)
+    color.a == 255 and color.r < 200
+  }))
+}
+
+test "on a phone, the dial's names are large enough to read" {
+  set_time_limit(2m)
+  tab = open_studio()
+  tab.resize(390, 800)
+  wait(250ms)
+  expect 9 <= height_of_name(tab, :star) <= 12
+}
