@@ -26,8 +26,8 @@ main {
 aside {
   display: flex;
   flex-direction: column;
-  gap: 12px;
-  padding: 18px 22px 16px;
+  gap: 11px;
+  padding: 14px 22px;
   overflow-y: auto;
 }
 
@@ -36,7 +36,7 @@ aside > header button:not(:hover) { background: none; color: var(--faint-ink) }
 
 h1 {
   margin: 0;
-  font: italic 400 2rem/1.02 var(--serif);
+  font: italic 400 1.7rem/1.02 var(--serif);
 }
 
 .stage {
@@ -80,7 +80,7 @@ aside section h2 {
   text-transform: uppercase;
 }
 
-.aim { margin: 0 0 12px; color: var(--faint-ink); font: italic 0.95rem/1.3 var(--serif) }
+.aim { margin: 0 0 6px; color: var(--faint-ink); font: italic 0.95rem/1.3 var(--serif) }
 .cities { display: flex; justify-content: space-between; border-bottom: 1px solid var(--rule) }
 
 .cities button {
@@ -125,7 +125,7 @@ aside section h2 {
 .toggles { display: flex; grid-area: toggles; align-self: center; gap: 4px }
 
 .toggles button {
-  width: 42px;
+  width: 40px;
   height: 26px;
   min-height: 0;
   padding: 0;
@@ -187,7 +187,7 @@ aside section h2 {
 dialog { background: var(--paper); color: var(--ink) }
 dialog h2 { font: italic 400 1.7rem/1.1 var(--serif) }
 dialog p { color: var(--ink); font: 1.02rem/1.4 var(--serif) }
-dialog.help { width: min(36rem, 100vw - 24px) }
+dialog.help { width: min(50rem, 100vw - 24px) }
 .help header { display: flex; align-items: center; justify-content: space-between }
 .help h2 { margin: 0 }
 
@@ -225,6 +225,16 @@ dialog.help { width: min(36rem, 100vw - 24px) }
 .plaque li { margin: 0; padding: 0 }
 .plaque button { min-width: 5.5rem }
 
+/* The look's own buttons are too pale to stand out on paper. */
+:is(dialog, .plaque) button:not(.primary, .danger) {
+  border: 1px solid var(--ink);
+  background: #fffdf6;
+  color: var(--ink);
+  font-weight: 600;
+}
+
+:is(dialog, .plaque) button:not(.primary, .danger):hover { background: var(--ink); color: var(--paper) }
+
 /* In a window that's taller than it's wide, the table comes between the title and the rest. */
 @media (max-width: 900px) and (orientation: portrait) {
   main { display: flex; flex-direction: column; gap: 14px; height: auto; min-height: 100dvh; padding: 12px 0 24px }
@@ -241,6 +251,12 @@ dialog.help { width: min(36rem, 100vw - 24px) }
   .caption { top: 6px; padding: 5px 10px; font-size: 0.9rem }
   .plaque { bottom: 6px; padding: 6px 10px }
   .plaque h2 { display: none }
-  .toggles { gap: 8px; margin-bottom: 3px }
-  .toggles button { width: 60px; height: 44px; font-size: 0.9rem }
+}
+
+/* For a finger. A row keeps its height when its building rises, so that the next doesn't move up. */
+@media (max-width: 900px) and (orientation: portrait), (max-height: 500px) {
+  .buildings li { grid-template-rows: 25px 23px auto }
+  .name { align-self: end }
+  .toggles { gap: 8px }
+  .toggles button { width: 44px; height: 44px; font-size: 0.9rem }
 }
