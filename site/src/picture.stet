@@ -94,7 +94,6 @@ pub fn draw_life(painter: Painter, models: HTMLCanvasElement) {
 
 fn draw_work(painter: Painter, models: HTMLCanvasElement) {
   dial.highlight(painter, play.note)
-  dial.draw_slips(painter)
   for site in @city.sites() {
     if trials.tried.has(site.building) { trial.draw_tried(painter, site.footprint) }
     if trials.in_reach.has(site.building) { trial.draw_lit(painter, site.footprint) }
@@ -104,6 +103,7 @@ fn draw_work(painter: Painter, models: HTMLCanvasElement) {
   trial.draw_lines(painter, @dashed_lines, 1.0 - @ringing)
   for at in clamp_places().filter(at => at.y > 0.0) { clamps.draw(painter, at) }
   draw_city(painter, models)
+  dial.draw_slips(painter)
   for at in clamp_places().filter(at => at.y <= 0.0) { clamps.draw(painter, at) }
   labels.draw(painter, play.progress)
   bow.draw(painter, play.tools.bow, (@clock * 4.0).sin() * @ringing)
