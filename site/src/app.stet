@@ -20,6 +20,9 @@ claim before play.clear_plate(cleared) { cleared.raised.is_empty() or dialog.con
 
 claim never uses Game.new except [play.clear_plate, Saves.game_of]
 
+// Only the player changes a hold. Saving just copies the holds to the sand from before a stroke.
+claim never uses Game.set_holds except [play.hold, play.release_hold, play.save]
+
 view Page() {
   <main
     class="light"

@@ -53,10 +53,16 @@ data Studio { sites: List<Site>, walls: List<Footprint>, loose: F64, spare: F64,
 // Returns none if no building is free to rise, if the city can no longer be finished, or if the
 // best idea would lose it.
 pub fn advise(game: Game, clamps: [Notch]) -> Advice? {
+  claim if result is some(advice) { is_among(advice.toward, game.unheld()) }
+
   if game.unheld().is_empty() or game.spare() < 0 { return none }
   var advice = best_idea(game, clamps)
   advice.notches.truncate(safe_strokes(game, advice))
   if advice.notches.is_empty() { none } else { advice }
+}
+
+spec fn is_among(building: Building, sites: [Site]) -> Bool {
+  any site in sites { site.building == building }
 }
 
 // A pinch can miss a small spill, so this plays the advice with all the sand. It stops at a
@@ -73,6 +79,8 @@ fn safe_strokes(take game: Game, advice: Advice) -> Size {
 }
 
 fn best_idea(game: Game, clamps: [Notch]) -> Advice {
+  claim is_among(result.toward, game.unheld())
+
   as_it_is = best_rehearsal(game, clamps)
   if as_it_is.fullness >= surely_full { return as_it_is.advice }
 
@@ -83,6 +91,8 @@ fn best_idea(game: Game, clamps: [Notch]) -> Advice {
 }
 
 fn best_rehearsal(game: Game, clamps: [Notch]) -> Rehearsal {
+  claim is_among(result.advice.toward, game.unheld())
+
   studio = Studio {
     sites: game.unheld(),
     walls: game.walls(),
@@ -99,6 +109,8 @@ fn best_rehearsal(game: Game, clamps: [Notch]) -> Rehearsal {
   nothing_yet = Advice { clamps, notches: [], toward: studio.sites[0].building }
   var kept: List<Rehearsal> = [Rehearsal { advice: nothing_yet, pinch: pinch_of(game), merit: 0.0 }]
   for _ in 0..most_strokes {
+    invariant every rehearsal in kept { is_among(rehearsal.advice.toward, studio.sites) }
+
     var longer = List<Rehearsal>()
     for rehearsal in kept {
       for (notch, figure) in choices { longer.push(studio.extended(rehearsal, notch, figure)) }
@@ -119,6 +131,8 @@ fn pinch_of(game: Game) -> List<Grain> {
 }
 
 fn Studio.extended(self, earlier: Rehearsal, notch: Notch, figure: Figure) -> Rehearsal {
+  claim result.advice.toward == earlier.advice.toward or is_among(result.advice.toward, @sites)
+
   var pinch = earlier.pinch
   start = @tick + earlier.advice.notches.size * stroke_ticks
   for tick in start..start + stroke_ticks { sand.shake(edit pinch, figure, @walls, tick) }
@@ -149,6 +163,10 @@ fn lying_near(grains: [Grain], footprint: Footprint) -> F64 {
 
 // Keeps the best few, and only one that ends on each note, so that they aren't all alike.
 fn most_promising(take rehearsals: List<Rehearsal>) -> List<Rehearsal> {
+  claim every chosen in result {
+    any one in old rehearsals { one.advice.toward == chosen.advice.toward }
+  }
+
   rehearsals.sort_with((a, b) => a.merit > b.merit)
   var kept = List<Rehearsal>()
   for rehearsal in take rehearsals {

@@ -84,6 +84,11 @@ pub proof fn every_game_is_restored(game: Game) {
 }
 
 fn unraised_among(buildings: [Building], city: City, raised: [Building]) -> List<Building> {
+  claim every building: Building {
+    result.has(building)
+      == (buildings.has(building) and city.has(building) and not raised.has(building))
+  }
+
   buildings.filter(building => city.has(building) and not raised.has(building))
 }
 
@@ -117,7 +122,13 @@ pub fn Game.waiting(self) -> List<Site> {
 }
 
 // The sites that could rise next.
-pub fn Game.unheld(self) -> List<Site> { @waiting().filter(site => not @held.has(site.building)) }
+pub fn Game.unheld(self) -> List<Site> {
+  claim every site in result {
+    not @raised.has(site.building) and not @held.has(site.building)
+  }
+
+  @waiting().filter(site => not @held.has(site.building))
+}
 
 // How one site stands. `lying` is how many loose grains are on its footprint.
 pub data Progress { site: Site, is_raised: Bool, is_held: Bool, lying: Size }
@@ -311,6 +322,8 @@ pub fn Game.raise_ready(edit self) -> ignorable List<Building> {
   claim @raised == old @raised + result and @held == old @held
   claim had_their_sand(result, @city, old @grains) and @is_settled()
   claim only_built_into(result, old @grains, @grains)
+  claim every building in result { not (old @raised).has(building) and not @held.has(building) }
+  claim if (old self).is_settled() { result.is_empty() }
 
   var risen = List<Building>()
   waiting = @waiting()

@@ -28,6 +28,15 @@ pub fn gained(
   present: [Segment],
   foretold: [Segment],
 ) -> List<Building> {
+  claim every building: Building {
+    result.has(building) == any site in waiting {
+      site.building == building
+        and not tried.has(building)
+        and crosses(foretold, site.footprint)
+        and not crosses(present, site.footprint)
+    }
+  }
+
   sites = waiting.filter(site => {
     not tried.has(site.building)
       and crosses(foretold, site.footprint)

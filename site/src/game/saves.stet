@@ -166,8 +166,13 @@ fn SavedGame.game(self) -> Game? {
     })
   }
 
-  held = @held.filter_map(name => Building.from_name(name))
-  Game.restored(@city, grains, @raised, @ticks, @strokes, held: held)
+  Game.restored(@city, grains, @raised, @ticks, @strokes, held: buildings_named(@held))
+}
+
+fn buildings_named(names: [Text]) -> List<Building> {
+  claim every building: Building { result.has(building) == names.has(building.name) }
+
+  names.filter_map(name => Building.from_name(name))
 }
 
 // A city starts afresh if it has no save that can be used.
@@ -203,6 +208,48 @@ pub proof fn no_save_is_dropped_without_a_word(saves: Saves, city: City) {
   }
 
   claim if saves.save_of(city) is none and not saves.was_unreadable { saves.loss_of(city) is none }
+}
+
+// No unheld building waits with its sand, and a save in which none did opens with just its own.
+pub proof fn a_save_opens_settled(saves: Saves, city: City) {
+  claim if saves.save_of(city) is some(saved)
+      and saved.game() is some(kept)
+      and saves.game_of(city) returns opened {
+    opened.is_settled() and (not kept.is_settled() or opened.raised == saved.raised)
+  }
+}
+
+// A saved hold is ignored just if its building stands, or isn't in the city.
+pub proof fn which_holds_are_kept(saved: SavedGame, building: Building) {
+  claim if saved.game() is some(kept) {
+    kept.held.has(building)
+      == (saved.held.has(building.name)
+        and saved.city.has(building)
+        and not saved.raised.has(building))
+  }
+}
+
+pub proof fn holds_come_back_with_their_game(
+  saves: Saves,
+  game: Game,
+  saved: SavedGame,
+  building: Building,
+) {
+  require saves.save_of(game.city) == saved and saved.game() is not none
+  require saved.raised == game.raised and saved.held == SavedGame(game).held
+
+  claim if saves.game_of(game.city) returns opened {
+    opened.held.has(building) == game.held.has(building)
+  }
+
+  which_holds_are_kept(saved, building)
+  prove saved.held.has(building.name) == game.held.has(building)
+  prove not game.held.has(building) or (saved.city.has(building) and not saved.raised.has(building))
+  prove saved.game() is some(kept) and kept.held.has(building) == game.held.has(building)
+}
+
+pub proof fn no_holds_cost_a_city(saved: SavedGame, held: List<Text>) {
+  claim (SavedGame { ..saved, held }.game() is none) == (saved.game() is none)
 }
 
 // There are none if the city starts afresh, or if they couldn't all be set.
