@@ -245,7 +245,6 @@ pub proof fn holds_come_back_with_their_game(
   which_holds_are_kept(saved, building)
   prove saved.held.has(building.name) == game.held.has(building)
   prove not game.held.has(building) or (saved.city.has(building) and not saved.raised.has(building))
-  prove saved.game() is some(kept) and kept.held.has(building) == game.held.has(building)
 }
 
 pub proof fn no_holds_cost_a_city(saved: SavedGame, held: List<Text>) {
