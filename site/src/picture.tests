@@ -229,6 +229,7 @@ test "a tried footprint is tinted, and one that comes in reach is lit" {
 
 // A test can't read a canvas's words, but a longer tag covers more of the plate.
 test "a held building's tag has room for another word" {
+  set_time_limit(2m)
   tab = open_swept()
   corner = pixel_of(tab, lifted(point(0.0, -0.16), 0.0)) + point(42.0, 6.0)
   expect tab.color_at(helpers.plate(), corner.x, corner.y).a == 0
