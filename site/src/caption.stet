@@ -90,10 +90,10 @@ const strokes_per_tip = 3
 
 const tips = [
   "Each stretch of the rim has its own figure. Find a blue line that crosses a footprint.",
+  "Try a building to see how it would bend the lines. Hold one to keep it from rising yet.",
   "Sand runs to the nearest line, so bunch it with one figure and carry it with the next.",
   "If no line goes your way, drag a red clamp to the rim for a new set of figures.",
   "Where a line runs off the rim, sand will follow it. Keep those strokes short.",
-  "Try a building to see how it would bend the lines. Hold one to keep it from rising yet.",
 ]
 
 table story_of(building: Building) -> Str {

@@ -102,10 +102,10 @@ test "trying leaves a hint, the architect and the plate's pitch alone" {
   expect being_tried(tab) == ["Harbour"] and caption(tab).starts_with("The Crown, at 1347 Hz.")
 }
 
-test "How to play and a tip explain both toggles" {
+test "How to play and the second tip explain both toggles" {
   set_time_limit(2m)
   tab = open_studio()
-  helpers.load_save(tab, SavedGame { ..SavedGame(Game(:aubade)), strokes: 13 })
+  helpers.load_save(tab, SavedGame { ..SavedGame(Game(:aubade)), strokes: 4 })
   expect caption(tab).contains("Try a building") and caption(tab).contains("Hold one")
   tab.click("How to play")
   expect tab.has_text(css("dialog"), "Press Try") and tab.has_text(css("dialog"), "Press Hold")
