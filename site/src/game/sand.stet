@@ -1,4 +1,5 @@
 // The grains, and the only two things that can happen to them: being shaken and being built in.
+import json { Json }
 import ../geometry { Point, polar }
 import ../plate/figure { Figure }
 import ../plate/hopping
@@ -6,6 +7,8 @@ import ./cities { Building, City, Site }
 import ./footprint { Footprint }
 
 pub type Fate = loose | built(Building) | spilled
+
+pub Fate is Json
 
 // A grain that's no longer loose keeps the place where it was built in, or went over the rim.
 pub data Grain { at: Point, fate: Fate = :loose }

@@ -1,10 +1,11 @@
 // What's kept in the browser between visits.
-import json { Json }
+import json { Json, RawJson }
 import ../geometry { Point, point }
 import ../plate/rim { Notch }
 import ./cities { Building, City, Site }
 import ./game { Game }
 import ./sand { Fate, Grain }
+import ./snapshots { Snapshot }
 import ./tools { Tools }
 
 part lemmas/saves
@@ -36,6 +37,8 @@ pub data SavedGame {
   clamps: List<Int> = [],
   // For the same reason, these are names and not Buildings.
   held: List<Text> = [],
+  // The step that Undo would take back next. It's left unread here, so it can't spoil the rest.
+  step: RawJson? = none,
 }
 
 pub SavedGame is Json
@@ -169,7 +172,7 @@ fn SavedGame.game(self) -> Game? {
   Game.restored(@city, grains, @raised, @ticks, @strokes, held: buildings_named(@held))
 }
 
-fn buildings_named(names: [Text]) -> List<Building> {
+pub fn buildings_named(names: [Text]) -> List<Building> {
   claim every building: Building { result.has(building) == names.has(building.name) }
 
   names.filter_map(name => Building.from_name(name))
@@ -256,9 +259,13 @@ pub fn Saves.clamps_of(self, city: City) -> List<Notch> {
   claim tools.can_be_set(result)
 
   saved = @save_of(city) else return []
-  if saved.clamps.any(number => Notch.of(number) is none) { return [] }
-  notches = saved.clamps.map(number => Notch(number))
-  if tools.can_be_set(notches) and saved.game() is not none { notches } else { [] }
+  if saved.game() is none { [] } else { clamps_numbered(saved.clamps) }
+}
+
+pub fn clamps_numbered(numbers: [Int]) -> List<Notch> {
+  if numbers.any(number => Notch.of(number) is none) { return [] }
+  notches = numbers.map(number => Notch(number))
+  if tools.can_be_set(notches) { notches } else { [] }
 }
 
 pub proof fn clamps_come_back_with_their_game(
@@ -276,6 +283,13 @@ pub proof fn clamps_come_back_with_their_game(
 
 pub proof fn no_clamps_cost_a_city(saved: SavedGame, clamps: List<Int>) {
   claim identical(SavedGame { ..saved, clamps }.game(), saved.game())
+}
+
+// There's none if the city starts afresh, or if its step can't be used.
+pub fn Saves.step_of(self, city: City) -> Snapshot? {
+  saved = try @save_of(city)
+  step = try saved.step
+  if saved.game() is none { none } else { snapshots.read(step, city) }
 }
 
 pub fn Saves.is_finished(self, city: City) -> Bool {
