@@ -1,10 +1,12 @@
 // The game that's on the table, and what the player can do to it.
+import json { RawJson }
 import storage
 import extra/undo
 import widgets/dialog
 import ./game/cities { Building, City }
 import ./game/game { Bowing, Game }
 import ./game/saves { Loss, SavedGame, Saves }
+import ./game/snapshots { Snapshot }
 import ./game/tools { Tools, clamp_count }
 import ./geometry { Point }
 import ./hints
@@ -20,9 +22,6 @@ pub const undo_steps = 60
 
 pub type Holder = key | pointer | architect
 
-// What one step of Undo brings back. The holds are part of the game.
-data Snapshot { game: Game, clamps: List<Notch> }
-
 // `before` is the tools as they were when a clamp was picked up, and `without` lacks that clamp.
 type Hand =
   | empty
@@ -34,7 +33,7 @@ live saves = storage.slot("saves", Saves {}, on.outside_change: catch_up())
 pub var game = @saves.value.game_of(@saves.value.city)
 pub var tools = Tools.with_clamps(@saves.value.clamps_of(@saves.value.city))
 var hand = Hand.empty
-var history = undo.History<Snapshot>.new(max_steps: undo_steps)
+var history = history_of(@saves.value.city)
 
 // The revision of the save that the game on the table carries on from.
 var revision = @saves.value.revision_of(@saves.value.city)
@@ -89,6 +88,12 @@ fn loss_of(city: City) -> Loss? {
   if @saves.is_unreadable { :unreadable } else { @saves.value.loss_of(city) }
 }
 
+fn history_of(city: City) -> undo.History<Snapshot> {
+  var opened = undo.History<Snapshot>.new(max_steps: undo_steps)
+  if @saves.value.step_of(city) is some(step) { opened.record(step) }
+  opened
+}
+
 pub fn accept_loss() {
   if @loss is not none { save() }
 }
@@ -100,11 +105,22 @@ fn clamps_at_rest() -> List<Notch> {
 
 fn snapshot() -> Snapshot { Snapshot { game: @game, clamps: clamps_at_rest() } }
 
+// The history only shows its next step by undoing it, so that's redone at once.
+fn step_to_keep() -> RawJson? {
+  var step = snapshot()
+  if not @history.undo(edit step) { return none }
+  written = step.written()
+  @history.redo(edit step)
+  written
+}
+
 fn save() {
   // A stroke isn't saved until it ends, even if a clamp or a hold is changed during it.
   var at_rest = if @hand is :bowing(before, _) { copy before.game } else { copy @game }
   at_rest.set_holds(@game.held)
-  (saved, played_from) = (SavedGame(at_rest, clamps: clamps_at_rest()), @revision)
+  step = step_to_keep()
+  saved = SavedGame { ..SavedGame(at_rest, clamps: clamps_at_rest()), step }
+  played_from = @revision
   if @saves.change(it => it.keep(saved, played_from)) {
     @revision = @saves.value.revision_of(@game.city)
     @has_caught_up = false
@@ -116,7 +132,7 @@ fn save() {
 
 fn has_clamps_at(notches: [Notch]) -> Bool { @tools.clamps.sorted() == notches.sorted() }
 
-// Any save costs another tab its Undo, so there's none for clamps that are where they were.
+// Any save costs another tab its own steps, so there's none for clamps that are where they were.
 fn save_if_moved(earlier: [Notch]) {
   if not has_clamps_at(earlier) { save() }
 }
@@ -141,7 +157,7 @@ fn restore(city: City) {
   @revision = @saves.value.revision_of(city)
   @loss = loss_of(city)
   @hand = :empty
-  @history.clear()
+  @history = history_of(city)
   @just_raised = []
   @has_caught_up = false
   hints.forget()

@@ -72,29 +72,44 @@ test "starting again can be undone, but Undo doesn't reach into another city" {
   expect tab.is_disabled("Undo")
 }
 
-test "a city that's started again is still fresh after a reload, which forgets Undo" {
+test "a city that's started again is still fresh after a reload, which keeps just that step" {
   tab = open_studio()
   stroke(tab, 6, 2s)
   for button in ["Start again", "Clear the plate"] { tab.click(button) }
   expect tab.is_enabled("Undo")
   tab.reload()
-  expect ledger(tab) == ["6,000", "0", "0"] and tab.is_disabled("Undo")
+  expect ledger(tab) == ["6,000", "0", "0"]
+  tab.click("Undo")
+  expect ledger(tab) == ["5,350", "650", "0"] and tab.is_disabled("Undo")
+}
+
+fn tap_space(tab: BrowserTab) {
+  tab.key_down("space")
+  wait(250ms)
+  tab.key_up("space")
 }
 
 test "Undo goes back 60 steps and no further, and Start again is one of them" {
   set_time_limit(5m)
   tab = open_studio()
   tab.resize(360, 640)
-  for _ in 0..61 {
-    tab.key_down("space")
-    wait(250ms)
-    tab.key_up("space")
-  }
-
+  for _ in 0..61 { tap_space(tab) }
   expect strokes_saved(tab) == 61
   for button in ["Start again", "Clear the plate"] { tab.click(button) }
   for _ in 0..60 { tab.press("ctrl+z") }
   expect strokes_saved(tab) == 2 and tab.is_disabled("Undo")
+}
+
+test "the kept step counts among the 60" {
+  set_time_limit(10m)
+  (new_steps, strokes_left) = each((59, 0), (60, 1))
+  tab = open_studio()
+  tab.resize(360, 640)
+  tap_space(tab)
+  tab.reload()
+  for _ in 0..new_steps { tap_space(tab) }
+  for _ in 0..60 { tab.press("ctrl+z") }
+  expect strokes_saved(tab) == strokes_left and tab.is_disabled("Undo")
 }
 
 test "when two tabs bow the same city at once, both go on from the stroke that ends first" {
@@ -110,7 +125,7 @@ test "when two tabs bow the same city at once, both go on from the stroke that e
   wait(250ms)
   expect ledger(halo) == kept and ledger(rose) == kept
   expect caption(later) == "This is the city as you left it in another tab."
-  expect earlier.is_enabled("Undo") and later.is_disabled("Undo")
+  expect earlier.is_enabled("Undo") and later.is_enabled("Undo")
   for tab in [earlier, later] {
     tab.reload()
     expect ledger(tab) == kept
