@@ -129,6 +129,26 @@ test "a tab that follows another takes up the kept step, in place of its own" {
   for tab in [first, second] { expect lying(tab) == after_one and tab.is_disabled("Undo") }
 }
 
+test "Undo in a tab that has fallen behind only catches up, even in the middle of a stroke" {
+  set_time_limit(2m)
+  tab = open_studio()
+  bow_two_strokes(tab)
+  var newer = saves_in(tab)
+  newer.games[0].revision = 9
+  tab.click("Undo")
+  if each(false, true) {
+    helpers.start_stroke(tab, 70)
+    wait(250ms)
+  }
+
+  tab.store(:local, "saves", json.encode(newer), is_heard: false)
+  tab.press("ctrl+z")
+  expect lying(tab) == after_two and saves_in(tab) == newer
+  expect caption(tab) == "This is the city as you left it in another tab."
+  tab.press("ctrl+z")
+  expect lying(tab) == after_one and tab.is_disabled("Undo")
+}
+
 test "new steps go on top of the kept one" {
   set_time_limit(2m)
   tab = open_studio()

@@ -263,7 +263,11 @@ pub fn let_go() {
 
 // In the middle of a stroke, this takes back that stroke.
 pub fn take_back() {
+  played_from = @revision
   interrupt()
+
+  // If the stroke was dropped for another tab's work, the next step is one the player hasn't seen.
+  if @has_caught_up and @revision != played_from { return }
   var earlier = snapshot()
   if not @history.undo(edit earlier) { return }
   @tools.place_clamps(earlier.clamps)
