@@ -270,6 +270,7 @@ pub fn take_back() {
   if @has_caught_up and @revision != played_from { return }
   var earlier = snapshot()
   if not @history.undo(edit earlier) { return }
+  if earlier.game.city != @game.city { panic("the step is of a city that isn't on the table") }
   @tools.place_clamps(earlier.clamps)
   @game = earlier.game
   @just_raised = []

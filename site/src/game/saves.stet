@@ -287,9 +287,28 @@ pub proof fn no_clamps_cost_a_city(saved: SavedGame, clamps: List<Int>) {
 
 // There's none if the city starts afresh, or if its step can't be used.
 pub fn Saves.step_of(self, city: City) -> Snapshot? {
+  claim if result is some(step) {
+    step.game.city == city and step.game.is_settled() and tools.can_be_set(step.clamps)
+  }
+
+  claim if @loss_of(city) is not none { result is none }
+
   saved = try @save_of(city)
   step = try saved.step
   if saved.game() is none { none } else { snapshots.read(step, city) }
+}
+
+pub proof fn step_comes_back_with_its_game(saves: Saves, saved: SavedGame, step: Snapshot) {
+  require saves.save_of(step.game.city) == saved and saved.game() is not none
+  require saved.step == step.written() and step.is_from_play()
+
+  claim if saves.step_of(step.game.city) returns kept { identical(kept, some(step)) }
+
+  snapshots.reads_back(step)
+}
+
+pub proof fn no_step_costs_a_city(saved: SavedGame, step: RawJson?) {
+  claim identical(SavedGame { ..saved, step }.game(), saved.game())
 }
 
 pub fn Saves.is_finished(self, city: City) -> Bool {

@@ -6,6 +6,7 @@ import ./cities { Building, City }
 import ./game { Game }
 import ./sand { Fate, Grain }
 import ./saves
+import ./tools
 
 // The holds are part of the game.
 pub data Snapshot { game: Game, clamps: List<Notch> }
@@ -42,11 +43,49 @@ pub fn Snapshot.written(self) -> RawJson { json.encode_raw(@saved()) }
 pub fn read(written: RawJson, city: City) -> Snapshot? {
   saved = try json.try_decode<SavedSnapshot>(written.text())
   if saved.city != city { return none }
-  grains = saved.grains.map(((x, y, fate)) => Grain { at: point(x, y), fate })
-  held = saves.buildings_named(saved.held)
-  var game = try Game.restored(city, grains, saved.raised, saved.ticks, saved.strokes, held: held)
+  var game = try saved.game()
 
   // As in any save, a building that was left waiting with its sand stands.
   game.raise_ready()
   Snapshot { game, clamps: saves.clamps_numbered(saved.clamps) }
+}
+
+fn SavedSnapshot.game(self) -> Game? {
+  grains = @grains.map(((x, y, fate)) => Grain { at: point(x, y), fate })
+  Game.restored(@city, grains, @raised, @ticks, @strokes, held: saves.buildings_named(@held))
+}
+
+// A step begins with the bow up. The counts of a save last for two years of bowing.
+pub spec fn Snapshot.is_from_play(self) -> Bool {
+  @game.is_settled()
+    and tools.can_be_set(@clamps)
+    and @game.ticks <= u32.max_value()
+    and @game.strokes <= u32.max_value()
+}
+
+pub proof fn reads_back(step: Snapshot) {
+  require step.is_from_play()
+  claim if read(step.written(), step.game.city) returns kept { identical(kept, some(step)) }
+
+  game_reads_back(step)
+  prove saves.clamps_numbered(step.saved().clamps) == step.clamps
+  prove identical(json.try_decode<SavedSnapshot>(step.written().text()), some(step.saved()))
+}
+
+proof fn game_reads_back(step: Snapshot) {
+  require step.is_from_play()
+  claim identical(step.saved().game(), some(step.game))
+
+  names_read_back(step.game.held)
+  prove identical(
+    step.saved().grains.map(((x, y, fate)) => Grain { at: point(x, y), fate }),
+    step.game.grains,
+  )
+  game.every_game_is_restored(step.game)
+}
+
+proof fn names_read_back(buildings: [Building]) {
+  claim saves.buildings_named(buildings.map(building => "{building.name}")) == buildings
+
+  if not buildings.is_empty() { names_read_back(buildings[..buildings.size - 1]) }
 }
