@@ -8,6 +8,8 @@ import ./sand { Fate, Grain }
 import ./saves
 import ./tools
 
+part lemmas/snapshots
+
 // The holds are part of the game.
 pub data Snapshot { game: Game, clamps: List<Notch> }
 
@@ -70,22 +72,4 @@ pub proof fn reads_back(step: Snapshot) {
   game_reads_back(step)
   prove saves.clamps_numbered(step.saved().clamps) == step.clamps
   prove identical(json.try_decode<SavedSnapshot>(step.written().text()), some(step.saved()))
-}
-
-proof fn game_reads_back(step: Snapshot) {
-  require step.is_from_play()
-  claim identical(step.saved().game(), some(step.game))
-
-  names_read_back(step.game.held)
-  prove identical(
-    step.saved().grains.map(((x, y, fate)) => Grain { at: point(x, y), fate }),
-    step.game.grains,
-  )
-  game.every_game_is_restored(step.game)
-}
-
-proof fn names_read_back(buildings: [Building]) {
-  claim saves.buildings_named(buildings.map(building => "{building.name}")) == buildings
-
-  if not buildings.is_empty() { names_read_back(buildings[..buildings.size - 1]) }
 }
