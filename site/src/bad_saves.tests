@@ -29,6 +29,7 @@ test "a save with a grain missing is reported, in its own city alone, until a st
   expect not speaks_of_a_save(tab)
   tab.click("Aubade")
   expect ledger(tab) == ["6,000", "0", "0"] and caption(tab) == unusable
+  expect stored.games[0].step is not none and tab.is_disabled("Undo")
   stroke(tab, 6, 250ms)
   expect not speaks_of_a_save(tab)
   tab.reload()

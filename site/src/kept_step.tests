@@ -76,6 +76,22 @@ test "a release is kept as a step, through later changes of a hold and a clamp" 
   expect has_clamps(tab, "0 clamps") and held(tab) == ["Colonnade"]
 }
 
+test "a stroke isn't the kept step until it ends, though a clamp and a hold are saved during it" {
+  set_time_limit(2m)
+  tab = open_studio()
+  bow_two_strokes(tab)
+  kept = saves_in(tab).games[0].step
+  tab.key_down("space")
+  wait(250ms)
+  tab.press("c")
+  toggle_hold(tab, :harbour)
+  saved = saves_in(tab).games[0]
+  expect saved.clamps.size == 1 and saved.held == ["harbour"] and saved.step == kept
+  tab.reload()
+  tab.click("Undo")
+  expect lying(tab) == after_two and has_clamps(tab, "0 clamps") and held(tab).is_empty()
+}
+
 test "Start again is kept as a step, with the holds and clamps that it took off" {
   set_time_limit(2m)
   tab = open_studio()
