@@ -60,6 +60,16 @@ pub fn stroke(tab: BrowserTab, notch: Notch, time: Duration) {
   tab.pointer_up()
 }
 
+// On a fresh Aubade, these leave the counts below.
+pub fn bow_two_strokes(tab: BrowserTab) {
+  stroke(tab, 6, 2s)
+  stroke(tab, 40, 1s)
+}
+
+pub const poured = "156, 187, 118, 134"
+pub const after_one = "raised, 0, 110, 0"
+pub const after_two = "raised, 0, 212, 297"
+
 pub fn drag(tab: BrowserTab, from: Point, to: Point) {
   point_to(tab, from)
   tab.pointer_down()

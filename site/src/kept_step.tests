@@ -3,22 +3,13 @@ import test_tabs { BrowserTab, css, wait }
 import ./game/cities { City }
 import ./game/snapshots { SavedSnapshot }
 import ./helpers {
-  caption, drag, has_clamps, held, is_clamp_drawn, ledger, lying, open_studio, saves_in,
+  after_one, after_two, bow_two_strokes, caption, drag, has_clamps, held, is_clamp_drawn, ledger, lying, open_studio, poured, saves_in,
   solution_of, stroke, toggle_hold,
 }
 import ./plate/rim
 import ./scene/clamps { resting_places }
 
 with test_tabs
-
-const poured = "156, 187, 118, 134"
-const after_one = "raised, 0, 110, 0"
-const after_two = "raised, 0, 212, 297"
-
-fn bow_two_strokes(tab: BrowserTab) {
-  stroke(tab, 6, 2s)
-  stroke(tab, 40, 1s)
-}
 
 test "the last stroke can be undone after a reload, and stays undone" {
   set_time_limit(2m)
