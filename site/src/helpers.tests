@@ -39,6 +39,13 @@ pub fn stranded() -> SavedGame {
   }
 }
 
+pub fn finished(city: City) -> SavedGame {
+  var saved = SavedGame(Game(city))
+  saved.raised = city.sites().map(site => site.building)
+  saved.loose.truncate(city.sand - saved.raised.sum(building => building.grains))
+  saved
+}
+
 pub fn pixel_of(tab: BrowserTab, at: Point3) -> Point {
   box = tab.bounding_box(plate())
   Camera(camera.seated, point(box.width, box.height)).pixel_of(at)
@@ -106,6 +113,11 @@ pub table solution_of(city: City) -> List<Notch> {
 
 pub fn finish(tab: BrowserTab, city: City) {
   for notch in solution_of(city) { stroke(tab, notch, 1s) }
+}
+
+// The name of every button that the page shows, in the page's order.
+pub fn buttons(tab: BrowserTab) -> List<Text> {
+  tab.screen().split('[').list()[1..].map(control => "{control.cut(']').0.cut(',').0}")
 }
 
 pub fn caption(tab: BrowserTab) -> Text { tab.texts(css(".caption")).join("") }

@@ -1,6 +1,9 @@
 // Whether Space bows or presses a button.
 import test_tabs { BrowserTab, css, wait }
-import ./helpers { after_one, after_two, bow_two_strokes, held, lying, open_studio, toggle_hold }
+import ./helpers {
+  after_one, after_two, bow_two_strokes, buttons, held, lying, open_studio, saves_in, stroke,
+  toggle_hold,
+}
 
 with test_tabs
 
@@ -63,4 +66,108 @@ test "after a click on How to play, Space bows, however the help was closed" {
 
   hold_space(tab, 2s)
   expect tab.count(css("dialog")) == 0 and lying(tab) == after_one
+}
+
+fn strokes_made(tab: BrowserTab) -> Int { saves_in(tab).games.sum(game => Int(game.strokes)) }
+
+fn switched_on(tab: BrowserTab) -> List<Text> { tab.texts(css("button[aria-pressed=true]")) }
+
+fn expect_space_to_bow(tab: BrowserTab) {
+  (strokes, switches) = (strokes_made(tab), switched_on(tab))
+  hold_space(tab, 250ms)
+  expect strokes_made(tab) == strokes + 1
+  expect switched_on(tab) == switches and tab.count(css("dialog")) == 0
+}
+
+type Press = click | tap | click_after_keys
+
+fn press_with_pointer(tab: BrowserTab, button: Str, press: Press) {
+  if press == :click_after_keys { tab.focus(button) }
+  if press == :tap { tab.tap(button) } else { tab.click(button) }
+}
+
+// The cities come first on the page, and change the rest, so this goes backward.
+test "whichever button was last clicked or tapped, Space makes a stroke and presses nothing" {
+  set_time_limit(5m)
+  press = each(Press.all)
+  tab = open_studio()
+  tab.resize(700, 500)
+  stroke(tab, 40, 250ms)
+  expect buttons(tab).size >= 18
+  for button in reverse buttons(tab) {
+    press_with_pointer(tab, button, press)
+    if tab.count(css("dialog")) == 1 { tab.press("escape") }
+
+    // Play for me shows as pressed until a stroke takes the bow back.
+    if button == "Play for me" { press_with_pointer(tab, button, press) }
+    expect_space_to_bow(tab)
+  }
+}
+
+type Aside = keep_it | keep_it_by_key | clear_the_plate | dismiss | words | other_window
+
+test "Space still bows once a dialog, a notice or another window has come between" {
+  set_time_limit(5m)
+  tab = open_studio()
+  tab.resize(700, 500)
+  stroke(tab, 6, 2s)
+  for aside in Aside.all {
+    tab.click(if aside is :dismiss | :words | :other_window { "Sound" } else { "Start again" })
+    match aside {
+      :keep_it => tab.click("Keep it")
+      :keep_it_by_key => tab.press("space")
+      :clear_the_plate => tab.click("Clear the plate")
+      :dismiss => {
+        tab.set_storage_full(true)
+        tab.click("Hold the Harbour")
+        tab.set_storage_full(false)
+        tab.click("Dismiss")
+      }
+      :words => tab.click(css(".aim"))
+      :other_window => {
+        tab.hide()
+        tab.show()
+      }
+    }
+
+    expect_space_to_bow(tab)
+  }
+}
+
+test "Space doesn't press a finished city's button that was clicked, though it can't bow" {
+  set_time_limit(2m)
+  tab = open_studio()
+  tab.resize(700, 500)
+  helpers.load_save(tab, helpers.finished(:aubade))
+  tab.click("Fly over")
+  tab.press("space")
+  expect tab.is_visible("Land")
+}
+
+type Way = next_button | there_and_back | right_round | screen_reader | back_from_help
+
+test "Space presses a button that the keyboard has reached, whatever was clicked before" {
+  set_time_limit(3m)
+  way = each(Way.all)
+  tab = open_studio()
+  tab.resize(700, 500)
+  tab.click(if way == :next_button { "From above" } else { "How to play" })
+  tab.press("escape")
+  match way {
+    :next_button => tab.press("tab")
+    :there_and_back => for key in ["shift+tab", "tab"] { tab.press(key) }
+    :right_round => tab_to(tab, "How to play")
+    :screen_reader => for button in ["Hint", "How to play"] { tab.focus(button) }
+    :back_from_help => for key in ["shift+tab", "tab", "enter", "escape"] { tab.press(key) }
+  }
+
+  hold_space(tab, 250ms)
+  expect tab.count(css("dialog")) == 1 and tab.is_disabled("Undo")
+}
+
+test "Enter still presses a button that was clicked" {
+  tab = open_studio()
+  tab.click("From above")
+  tab.press("enter")
+  expect tab.attribute("From above", "aria-pressed") == "false"
 }
