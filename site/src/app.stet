@@ -1,6 +1,7 @@
 import widgets/dialog
 import ./caption { Caption }
 import ./finale { Plaque }
+import ./focus
 import ./game/architect
 import ./game/game { Game }
 import ./game/sand
@@ -26,8 +27,10 @@ claim never uses Game.set_holds except [play.hold, play.release_hold, play.save]
 view Page() {
   <main
     class="light"
-    on.keydown={keys.press(event, event.target_is_self or stage.has_focus)}
+    on.keydown={keys.press(event)}
     on.keyup={keys.release(event)}
+    on.mousedown={focus.hear_mouse_down(event)}
+    on.focusin={focus.hear_focus(event.handle)}
   >
     <aside>
       <panel.Title/>

@@ -1,5 +1,6 @@
 // What the keyboard does.
 import widgets/shortcuts { Command }
+import ./focus
 import ./hints
 import ./plate/rim { notches_per_note }
 import ./play
@@ -24,8 +25,9 @@ var listener = shortcuts.Listener()
 // Space that went down for the bow mustn't press a button that's clicked while it's held.
 var is_space_for_bow = false
 
-// `is_on_table` is false when a button has the focus, since Space has to press that.
-pub fn press(event: KeyEvent, is_on_table: Bool) {
+pub fn press(event: KeyEvent) {
+  focus.hear_key(event)
+  is_on_table = not focus.is_on_reached_button()
   if event.key == " " and not event.repeat { @is_space_for_bow = is_on_table }
   if event.key == " " and (is_on_table or @is_space_for_bow) {
     event.prevent_default()
@@ -42,7 +44,16 @@ pub fn press(event: KeyEvent, is_on_table: Bool) {
 pub fn release(event: KeyEvent) {
   if event.key != " " { return }
   if @is_space_for_bow { event.prevent_default() }
+  @is_space_for_bow = false
   play.release(:key)
+}
+
+// A key that's let go in another window is never reported, and nor is one that goes down in a dialog.
+task forget_space_on_leaving {
+  loop {
+    await Window.wait_for(["blur", "visibilitychange"])
+    @is_space_for_bow = false
+  }
 }
 
 fn run(action: Action) {

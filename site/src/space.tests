@@ -4,6 +4,7 @@ import ./helpers {
   after_one, after_two, bow_two_strokes, buttons, held, lying, open_studio, saves_in, stroke,
   toggle_hold,
 }
+import ./plate/rim
 
 with test_tabs
 
@@ -74,6 +75,7 @@ fn switched_on(tab: BrowserTab) -> List<Text> { tab.texts(css("button[aria-press
 
 fn expect_space_to_bow(tab: BrowserTab) {
   (strokes, switches) = (strokes_made(tab), switched_on(tab))
+  helpers.point_to(tab, rim.place_of(40))
   hold_space(tab, 250ms)
   expect strokes_made(tab) == strokes + 1
   expect switched_on(tab) == switches and tab.count(css("dialog")) == 0
@@ -163,6 +165,24 @@ test "Space presses a button that the keyboard has reached, whatever was clicked
 
   hold_space(tab, 250ms)
   expect tab.count(css("dialog")) == 1 and tab.is_disabled("Undo")
+}
+
+test "Space presses a dialog's button after a stroke, even one that was let go in another window" {
+  set_time_limit(2m)
+  tab = open_studio()
+  tab.resize(700, 500)
+  tab.key_down("space")
+  wait(250ms)
+  if each(false, true) {
+    tab.hide()
+    tab.show()
+  } else {
+    tab.key_up("space")
+  }
+
+  tab.click("How to play")
+  tab.press("space")
+  expect tab.count(css("dialog")) == 0
 }
 
 test "Enter still presses a button that was clicked" {

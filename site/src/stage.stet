@@ -10,8 +10,6 @@ import ./scene/camera { Camera }
 import ./scene/painter { Painter }
 import ./viewpoint
 
-pub var has_focus = false
-
 pub view Stage() {
   <canvas id="models" hidden></canvas>
   <canvas id="ground" aria-hidden="true"></canvas>
@@ -21,8 +19,6 @@ pub view Stage() {
     tabindex="0"
     aria-label="The plate, with the bow on the {play.note.title} and {play.tools.clamps.size.with_noun("clamp", "clamps")} set"
     class={pointer.cursor}
-    on.focus={@has_focus = true}
-    on.blur={@has_focus = false}
     on.pointerdown={pointer.press(event)}
     on.pointermove={pointer.move(event)}
     on.pointerup={pointer.release(event)}
