@@ -1,6 +1,10 @@
 // Saving while the browser's storage is full, or nearly so, and afterward.
+import random
 import test_tabs { BrowserTab, wait }
-import ./helpers { after_one, after_two, caption, lying, open_studio, poured, stroke }
+import ./game/cities { Building, City }
+import ./helpers {
+  after_one, after_two, caption, held, lying, open_studio, poured, saves_in, stroke, toggle_hold,
+}
 
 with test_tabs
 
@@ -46,4 +50,76 @@ test "a tab whose save failed follows another that saves the same city" {
   expect caption(first) == "This is the city as you left it in another tab."
   first.reload()
   expect lying(first) == poured
+}
+
+// What should become of two tabs' work. Holds stand for any change, since they need no frames.
+data Player { city: City = :aubade, unsaved: Map<City, List<Building>> = Map() }
+
+data Model {
+  players: List<Player>,
+  saved: Map<City, List<Building>> = Map(),
+  is_full: Bool = false,
+}
+
+fn Model.holds_of(self, player: Int) -> List<Building> {
+  city = @players[player].city
+  @players[player].unsaved.get(city) else @saved.get(city) else []
+}
+
+// All of a tab's work is saved if there's room, and the other tab gives up its own for it.
+fn Model.save(edit self, player: Int) {
+  if @is_full { return }
+  for city, holds in copy @players[player].unsaved {
+    @saved[city] = holds
+    for edit either in @players { _ = either.unsaved.swap_remove(city) }
+  }
+}
+
+fn Model.toggle(edit self, player: Int, building: Building) {
+  (city, holds) = (@players[player].city, @holds_of(player))
+  plan = city.sites().map(site => site.building)
+  @players[player].unsaved[city] = plan.filter(other => holds.has(other) != (other == building))
+  @save(player)
+}
+
+test "whenever the storage fills or clears, two tabs save all that there's room for, and agree" {
+  set_time_limit(10m)
+  var draws = random.new(each(1..=3))
+  tabs = [open_studio(), open_studio()]
+  for tab in tabs { tab.resize(700, 500) }
+  var model = Model { players: [Player {}, Player {}] }
+  for _ in 0..60 {
+    player = draws.below(2)
+    (tab, city) = (tabs[player], model.players[player].city)
+    match draws.below(5) {
+      0 => {
+        model.is_full = not model.is_full
+        tab.set_storage_full(model.is_full)
+      }
+      1 => {
+        others = City.all.filter(other => other != city)
+        model.players[player].city = others[draws.below(2)]
+        model.save(player)
+        tab.click(model.players[player].city.title)
+      }
+      else => {
+        building = city.sites()[draws.below(4)].building
+        model.toggle(player, building)
+        toggle_hold(tab, building)
+        expect has_notice(tab) == model.is_full
+      }
+    }
+
+    for i, shown in tabs {
+      expect held(shown) == model.holds_of(i).map(it => "{it.title}")
+    }
+
+    if model.saved.is_empty() { continue }
+    stored = saves_in(tab)
+    expect stored.games.size == model.saved.size
+    for saved_city, holds in model.saved {
+      expect stored.game_of(saved_city).held.sorted_by(it => Int(it))
+        == holds.sorted_by(it => Int(it))
+    }
+  }
 }
