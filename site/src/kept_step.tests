@@ -3,8 +3,8 @@ import test_tabs { BrowserTab, css, wait }
 import ./game/cities { City }
 import ./game/snapshots { SavedSnapshot }
 import ./helpers {
-  after_one, after_two, bow_two_strokes, caption, drag, has_clamps, held, is_clamp_drawn, ledger, lying, open_studio, poured, saves_in,
-  solution_of, stroke, toggle_hold,
+  after_one, after_two, bow_two_strokes, caption, drag, has_clamps, held, is_clamp_drawn, ledger,
+  lying, open_studio, poured, saves_in, solution_of, stroke, toggle_hold,
 }
 import ./plate/rim
 import ./scene/clamps { resting_places }

@@ -48,7 +48,7 @@ pub fn release(event: KeyEvent) {
   play.release(:key)
 }
 
-// A key that's let go in another window is never reported, and nor is one that goes down in a dialog.
+// A key that's let go in another window is never reported.
 task forget_space_on_leaving {
   loop {
     await Window.wait_for(["blur", "visibilitychange"])

@@ -13,6 +13,7 @@ import ./hints
 import ./plate/figure { Figure }
 import ./plate/hopping { ticks_per_second }
 import ./plate/rim { Notch }
+import ./storing
 import ./trials
 
 // A clamp grips the rim once it's carried this close.
@@ -28,21 +29,22 @@ type Hand =
   | bowing(before: Frozen<Snapshot>, holder: Holder)
   | carrying(at: Point, before: Tools, without: Tools)
 
-live saves = storage.slot("saves", Saves {}, on.outside_change: catch_up())
+live saves: Saves = storing.shelf.saves()
+live other_tabs = storage.watch(storing.storage_key, on.outside_change: hear_other_tab())
 
-pub var game = @saves.value.game_of(@saves.value.city)
-pub var tools = Tools.with_clamps(@saves.value.clamps_of(@saves.value.city))
+pub var game = @saves.game_of(@saves.city)
+pub var tools = Tools.with_clamps(@saves.clamps_of(@saves.city))
 var hand = Hand.empty
-var history = history_of(@saves.value.city)
+var history = history_of(@saves.city)
 
-// The revision of the save that the game on the table carries on from.
-var revision = @saves.value.revision_of(@saves.value.city)
+// The revision of the stored save that the game on the table carries on from.
+var revision = @saves.revision_of(@saves.city)
 
 // Whether the latest change to the game was made in another tab.
 pub var has_caught_up = false
 
 // What the player has to be told of the city's save, until the next one replaces it.
-pub var loss = loss_of(@saves.value.city)
+pub var loss = loss_of(@saves.city)
 
 // The buildings that the latest stroke or release raised.
 pub var just_raised = List<Building>()
@@ -69,7 +71,7 @@ pub live still_lines = @figure.still_lines()
 pub live tally = @game.tally()
 pub live progress = @game.progress()
 
-live finished_saves = City.all.filter(city => @saves.value.is_finished(city))
+live finished_saves = City.all.filter(city => @saves.is_finished(city))
 
 // A release during a stroke can finish the save before it finishes the game on the table.
 pub fn has_finished(city: City) -> Bool {
@@ -85,12 +87,12 @@ tested claim @figure == figure_of(@game, @tools)
 fn figure_of(played: Game, held: Tools) -> Figure { played.figure(held.bow, held.clamps) }
 
 fn loss_of(city: City) -> Loss? {
-  if @saves.is_unreadable { :unreadable } else { @saves.value.loss_of(city) }
+  if storing.is_unreadable { :unreadable } else { @saves.loss_of(city) }
 }
 
 fn history_of(city: City) -> undo.History<Snapshot> {
   var opened = undo.History<Snapshot>.new(max_steps: undo_steps)
-  if @saves.value.step_of(city) is some(step) { opened.record(step) }
+  if @saves.step_of(city) is some(step) { opened.record(step) }
   opened
 }
 
@@ -120,9 +122,8 @@ fn save() {
   at_rest.set_holds(@game.held)
   step = step_to_keep()
   saved = SavedGame { ..SavedGame(at_rest, clamps: clamps_at_rest()), step }
-  played_from = @revision
-  if @saves.change(it => it.keep(saved, played_from)) {
-    @revision = @saves.value.revision_of(@game.city)
+  if storing.keep(saved, @revision) {
+    @revision = @saves.revision_of(@game.city)
     @has_caught_up = false
     @loss = none
   } else {
@@ -144,17 +145,22 @@ fn change_clamps(change: fn(edit Tools)) {
   save_if_moved(earlier)
 }
 
+fn hear_other_tab() {
+  storing.read_again()
+  catch_up()
+}
+
 fn catch_up() {
-  if @saves.value.revision_of(@game.city) <= @revision { return }
+  if @saves.revision_of(@game.city) <= @revision { return }
   restore(@game.city)
   @has_caught_up = true
 }
 
 // A stroke that's under way is dropped, along with all else that came of the game on the table.
 fn restore(city: City) {
-  @game = @saves.value.game_of(city)
-  @tools.place_clamps(@saves.value.clamps_of(city))
-  @revision = @saves.value.revision_of(city)
+  @game = @saves.game_of(city)
+  @tools.place_clamps(@saves.clamps_of(city))
+  @revision = @saves.revision_of(city)
   @loss = loss_of(city)
   @hand = :empty
   @history = history_of(city)
@@ -167,12 +173,7 @@ fn restore(city: City) {
 pub fn visit(city: City) {
   if city == @game.city { return }
   interrupt()
-  is_unreadable = @saves.is_unreadable
-  @saves.change(it => {
-    it.city = city
-    if is_unreadable { it.was_unreadable = true }
-  })
-
+  storing.choose(city)
   @tools = Tools()
   trials.end_all()
   restore(city)

@@ -131,7 +131,7 @@ pub proof fn saved_grain_keeps_its_side_of_the_rim(at: Point, city: City) {
   }
 }
 
-fn Saves.save_of(self, city: City) -> read SavedGame? {
+pub fn Saves.save_of(self, city: City) -> read SavedGame? {
   @games.first_where(game => game.city == city)
 }
 

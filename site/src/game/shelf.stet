@@ -1,0 +1,64 @@
+// The saves as one tab knows them: those that the browser has stored, and its own that are waiting
+// for room.
+import ./cities { City }
+import ./saves { SavedGame, Saves }
+
+pub type Shelf {
+  pub readonly stored: Saves,
+  // The oldest is first. Each has the revision of the stored save that it carries on from.
+  pub readonly waiting: List<SavedGame> = [],
+  // A change of city that's waiting too.
+  chosen: City? = none,
+}
+  // Nothing waits to replace a save that it was played without.
+  claim every saved in @waiting { @stored.revision_of(saved.city) <= saved.revision }
+
+pub fn Shelf.new(take stored: Saves) -> Shelf { Shelf { stored } }
+
+pub fn Shelf.is_all_stored(self) -> Bool { @waiting.is_empty() and @chosen is none }
+
+// What a city opens from. The first save of each city is the one that counts.
+pub fn Shelf.saves(self) -> Saves { Saves { ..@stored, games: @waiting + @stored.games } }
+
+pub fn Shelf.choose(edit self, city: City) { @chosen = city }
+
+// `played_from` is the revision of the stored save that this game carries on from.
+pub fn Shelf.add(edit self, take saved: SavedGame, played_from: u32) -> Bool {
+  // Only a newer stored save refuses a game, and never one that failed to be stored.
+  claim result == (@stored.revision_of(saved.city) <= played_from)
+  claim if result {
+    @waiting.last() == SavedGame { ..saved, revision: played_from }
+  }
+
+  claim every other in old @waiting { other.city == saved.city or @waiting.has(other) }
+  claim identical(@stored, old @stored)
+
+  if @stored.revision_of(saved.city) > played_from { return false }
+  @waiting.retain(other => other.city != saved.city)
+  @waiting.push(SavedGame { ..saved, revision: played_from })
+  true
+}
+
+// `stored` is what the browser now holds, whichever tab put it there.
+pub fn Shelf.take_in(edit self, take stored: Saves) {
+  // A save stops waiting only once its city has been saved again.
+  claim every saved in old @waiting {
+    @waiting.has(saved) == (stored.revision_of(saved.city) <= saved.revision)
+  }
+
+  @waiting.retain(saved => stored.revision_of(saved.city) <= saved.revision)
+  if stored.city != @stored.city or @chosen == stored.city { @chosen = none }
+  @stored = stored
+}
+
+// What the browser is to hold, if it takes these of the waiting saves.
+pub fn Shelf.stored_with(self, offer: [SavedGame]) -> Saves {
+  // No other city loses its save or its step.
+  claim every city: City {
+    offer.any(saved => saved.city == city) or result.save_of(city) == @stored.save_of(city)
+  }
+
+  var wanted = Saves { ..@stored, city: @chosen else @stored.city }
+  for saved in offer { wanted.keep(saved, saved.revision) }
+  wanted
+}
