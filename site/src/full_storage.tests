@@ -52,6 +52,39 @@ test "a tab whose save failed follows another that saves the same city" {
   expect lying(first) == poured
 }
 
+// The site's storage holds 5,242,880 characters in all.
+fn take_up_room(tab: BrowserTab, characters: Size) {
+  tab.store(:local, "other", "x".repeat(characters))
+}
+
+test "a city whose step doesn't fit is saved without it, and keeps one again once there's room" {
+  set_time_limit(3m)
+  tab = open_studio()
+  take_up_room(tab, 5_000_000)
+  stroke(tab, 6, 2s)
+  expect not has_notice(tab) and tab.is_enabled("Undo")
+  tab.reload()
+  expect lying(tab) == after_one and tab.is_disabled("Undo")
+  take_up_room(tab, 0)
+  stroke(tab, 40, 1s)
+  tab.reload()
+  tab.click("Undo")
+  expect lying(tab) == after_one
+}
+
+test "a step that doesn't fit costs no other city its own" {
+  set_time_limit(3m)
+  tab = open_studio()
+  stroke(tab, 6, 2s)
+  take_up_room(tab, 4_700_000)
+  tab.click("Carillon")
+  stroke(tab, 30, 1s)
+  tab.reload()
+  expect lying(tab) == carillon_bowed and tab.is_disabled("Undo")
+  for button in ["Aubade", "Undo"] { tab.click(button) }
+  expect lying(tab) == poured
+}
+
 // What should become of two tabs' work. Holds stand for any change, since they need no frames.
 data Player { city: City = :aubade, unsaved: Map<City, List<Building>> = Map() }
 
