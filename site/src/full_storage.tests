@@ -1,7 +1,9 @@
 // Saving while the browser's storage is full, or nearly so, and afterward.
+import json
 import random
 import test_tabs { BrowserTab, wait }
 import ./game/cities { Building, City }
+import ./game/saves { SavedGame, Saves }
 import ./helpers {
   after_one, after_two, caption, held, lying, open_studio, poured, saves_in, stroke, toggle_hold,
 }
@@ -52,7 +54,6 @@ test "a tab whose save failed follows another that saves the same city" {
   expect lying(first) == poured
 }
 
-// The site's storage holds 5,242,880 characters in all.
 fn take_up_room(tab: BrowserTab, characters: Size) {
   tab.store(:local, "other", "x".repeat(characters))
 }
@@ -83,6 +84,56 @@ test "a step that doesn't fit costs no other city its own" {
   expect lying(tab) == carillon_bowed and tab.is_disabled("Undo")
   for button in ["Aubade", "Undo"] { tab.click(button) }
   expect lying(tab) == poured
+}
+
+// In characters, less a few for the keys and for Stet's own entry.
+const storage_size = 5 * 1024 * 1024 - 200
+
+fn size_of(take games: List<SavedGame>) -> Size { json.encode(Saves { games }).size }
+
+fn bare(saved: SavedGame) -> SavedGame { SavedGame { ..saved, step: none } }
+
+// With `is_refused_at_first`, the first two cities' saves fail, whatever their size.
+fn bow_each_city(tab: BrowserTab, is_refused_at_first: Bool) -> List<SavedGame> {
+  for city in City.all {
+    tab.set_storage_full(is_refused_at_first)
+    tab.click(city.title)
+    if city == :carillon { tab.set_storage_full(false) }
+    stroke(tab, 40, 250ms)
+  }
+
+  if tab.stored(:local, "saves") is none { [] } else { saves_in(tab).games }
+}
+
+// A city takes about 75,000 characters, and its step about 320,000 more.
+const rooms = [30_000, 100_000, 170_000, 260_000, 420_000, 650_000, 950_000, 1_400_000]
+
+test "whatever room there is, nothing that would fit is left out, and only a city gets a notice" {
+  set_time_limit(10m)
+  is_refused_at_first = each(false, true)
+  tab = open_studio()
+  tab.resize(700, 500)
+  played = bow_each_city(tab, false)
+  for room in rooms {
+    tab.store(:local, "saves", none)
+    take_up_room(tab, storage_size - room)
+    tab.reload()
+    stored = bow_each_city(tab, is_refused_at_first)
+    for whole in played {
+      others = stored.filter(saved => saved.city != whole.city)
+      if stored.has(whole) { continue }
+      expect size_of(others + [whole]) > room
+      expect stored.has(bare(whole)) or size_of(others + [bare(whole)]) > room
+    }
+
+    // Saves that have waited are stored together, so none of their steps may crowd out a city.
+    if is_refused_at_first and size_of(played.map(bare)) <= room { expect stored.size == 3 }
+    expect has_notice(tab) == (stored.size < 3)
+    for city in City.all {
+      tab.click(city.title)
+      expect tab.is_enabled("Undo")
+    }
+  }
 }
 
 // What should become of two tabs' work. Holds stand for any change, since they need no frames.
