@@ -45,9 +45,16 @@ fn read_past_slot() {
   if @shelf.is_all_stored() { @slot.set(@shelf.stored) }
 }
 
+// If anything is left waiting, this ends on a write that failed, and so with the notice up.
 fn store_waiting() {
-  var wanted = @shelf.stored_with(@shelf.waiting)
-  if @is_unreadable and wanted.games.is_empty() { wanted.was_unreadable = true }
-  @slot.set(wanted)
-  if not @slot.has_failed { read_again() }
+  for offer in @shelf.offers() {
+    var wanted = @shelf.stored_with(offer)
+    if @is_unreadable and wanted.games.is_empty() { wanted.was_unreadable = true }
+    @slot.set(wanted)
+    if @slot.has_failed { continue }
+    @shelf.note_stored(offer, wanted)
+    @is_unreadable = false
+    if not @shelf.is_all_stored() { store_waiting() }
+    return
+  }
 }

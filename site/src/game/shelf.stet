@@ -9,6 +9,8 @@ pub type Shelf {
   pub readonly waiting: List<SavedGame> = [],
   // A change of city that's waiting too.
   chosen: City? = none,
+  // Those that were stored without their steps, which Undo in this tab can still take back.
+  with_steps: List<SavedGame> = [],
 }
   // Nothing waits to replace a save that it was played without.
   claim every saved in @waiting { @stored.revision_of(saved.city) <= saved.revision }
@@ -18,7 +20,9 @@ pub fn Shelf.new(take stored: Saves) -> Shelf { Shelf { stored } }
 pub fn Shelf.is_all_stored(self) -> Bool { @waiting.is_empty() and @chosen is none }
 
 // What a city opens from. The first save of each city is the one that counts.
-pub fn Shelf.saves(self) -> Saves { Saves { ..@stored, games: @waiting + @stored.games } }
+pub fn Shelf.saves(self) -> Saves {
+  Saves { ..@stored, games: @waiting + @with_steps + @stored.games }
+}
 
 pub fn Shelf.choose(edit self, city: City) { @chosen = city }
 
@@ -47,9 +51,26 @@ pub fn Shelf.take_in(edit self, take stored: Saves) {
   }
 
   @waiting.retain(saved => stored.revision_of(saved.city) <= saved.revision)
-  if stored.city != @stored.city or @chosen == stored.city { @chosen = none }
+  @with_steps.retain(saved => stored.revision_of(saved.city) == saved.revision)
+  if stored.city != @stored.city { @chosen = none }
   @stored = stored
 }
+
+// The ways to store what's waiting, with the best first. Every step is given up before any city is.
+pub fn Shelf.offers(self) -> List<List<SavedGame>> {
+  // So neither a step nor another city that's waiting keeps out a city that fits.
+  claim every saved in @waiting { result.has([without_step(saved)]) }
+
+  var together: List<List<SavedGame>> = [[]]
+  for saved in @waiting {
+    together = together.flat_map(offer => [offer + [saved], offer + [without_step(saved)]])
+  }
+
+  if @waiting.size == 1 { return together }
+  together + @waiting.reversed().map(saved => [without_step(saved)])
+}
+
+fn without_step(saved: SavedGame) -> SavedGame { SavedGame { ..saved, step: none } }
 
 // What the browser is to hold, if it takes these of the waiting saves.
 pub fn Shelf.stored_with(self, offer: [SavedGame]) -> Saves {
@@ -61,4 +82,17 @@ pub fn Shelf.stored_with(self, offer: [SavedGame]) -> Saves {
   var wanted = Saves { ..@stored, city: @chosen else @stored.city }
   for saved in offer { wanted.keep(saved, saved.revision) }
   wanted
+}
+
+// The browser has taken `offer`, and now holds `stored`.
+pub fn Shelf.note_stored(edit self, offer: [SavedGame], take stored: Saves) {
+  for saved in @waiting {
+    if offer.has(without_step(saved)) {
+      @with_steps.push(SavedGame { ..saved, revision: stored.revision_of(saved.city) })
+    }
+  }
+
+  @waiting.retain(saved => not offer.any(offered => offered.city == saved.city))
+  @chosen = none
+  @take_in(stored)
 }
