@@ -1,5 +1,5 @@
 // Getting about the page with a finger.
-import test_tabs { BoundingBox, BrowserTab, css, open_blank_tab, wait }
+import test_tabs { BoundingBox, BrowserTab, becomes_true, css, open_blank_tab, wait }
 import ./geometry { lifted }
 import ./helpers { after_one, hold_button, lying, pixel_of, plate }
 import ./plate/rim
@@ -75,4 +75,76 @@ test "a finger that bows or drags a clamp doesn't scroll the page" {
   }
 
   expect helpers.has_clamps(tab, "1 clamp") and screen.scrolled() == 116.0
+}
+
+// These lie on both sides of each size where the layout changes.
+const lengths = [240, 320, 390, 400, 479, 480, 500, 501, 600, 690, 700, 800, 900, 901, 1000, 1280]
+
+const fingertip = 44.0
+
+fn is_inside(box: BoundingBox, frame: BoundingBox) -> Bool {
+  frame.x <= box.x
+    and box.x + box.width <= frame.x + frame.width
+    and frame.y <= box.y
+    and box.y + box.height <= frame.y + frame.height
+}
+
+test "at every size, a finger has room to swipe beside the table, and the table hides no button" {
+  set_time_limit(5m)
+  tab = open_screen(700, 500).tab
+  helpers.load_save(tab, helpers.finished(:aubade))
+  var stuck = List<(Int, Int)>(), cut_off = List<(Int, Int)>()
+  for width in lengths {
+    for height in lengths {
+      tab.resize(width, height)
+      table = tab.bounding_box(plate())
+
+      // Wherever the page is scrolled to, half of the spare height is on one side of the table.
+      if max(table.x, (F64(height) - table.height) / 2.0) < fingertip {
+        stuck.push((width, height))
+      }
+
+      if not tab.bounding_boxes(css(".stage button")).all(box => is_inside(box, table)) {
+        cut_off.push((width, height))
+      }
+    }
+  }
+
+  expect (stuck, cut_off) == ([], [])
+}
+
+test "from the middle of the table, a finger reaches every button, in a window of any shape" {
+  set_time_limit(10m)
+  (width, height) = each((690, 700), (390, 800), (320, 240), (700, 300))
+  screen = open_screen(width, height)
+  tab = screen.tab
+  tab.click("Carillon")
+  table = tab.bounding_box(plate())
+  tab.scroll_by(css("h1"), 0.0, max(table.y + (table.height - F64(height)) / 2.0, 0.0))
+  names = helpers.buttons(tab)
+  expect names.size >= 26
+  for button in names.reversed() + names { expect screen.can_swipe_to(button) }
+}
+
+test "the table keeps its place on a desktop and on a phone" {
+  tab = open_screen(1280, 800).tab
+  expect tab.bounding_box(plate()) == BoundingBox { x: 300.0, y: 0.0, width: 980.0, height: 800.0 }
+  tab.resize(390, 800)
+  table = tab.bounding_box(plate())
+  expect table.x == 0.0 and table.width == 390.0 and table.height.round() == 437.0
+}
+
+// A test's zoom ends when its fingers lift, so this can't go on to pinch the table itself.
+test "the table can be pinched just while the page is zoomed in, when it may fill any screen" {
+  set_time_limit(2m)
+  tab = open_screen(390, 800).tab
+  expect tab.count(css(".stage.zoomed")) == 0
+  for (finger, x) in [(1, 150.0), (2, 240.0)] {
+    tab.finger_down(css("html"), x, 104.0, finger: finger)
+  }
+
+  tab.finger_move(css("html"), 340.0, 104.0, finger: 2)
+  expect becomes_true(2s, () => tab.count(css(".stage.zoomed")) == 1)
+  for finger in [1, 2] { tab.finger_up(finger: finger) }
+  expect becomes_true(2s, () => tab.count(css(".stage.zoomed")) == 0)
 }
