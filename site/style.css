@@ -55,6 +55,9 @@ canvas {
   outline-offset: -3px;
 }
 
+/* Zoomed in, the table can fill any screen, so two fingers have to be able to get off it. */
+.zoomed canvas { touch-action: pinch-zoom }
+
 #plate { z-index: 1 }
 .over-rim { cursor: pointer }
 .over-clamp { cursor: grab }
@@ -235,15 +238,17 @@ dialog.help { width: min(50rem, 100vw - 24px) }
 
 :is(dialog, .plaque) button:not(.primary, .danger):hover { background: var(--ink); color: var(--paper) }
 
-/* In a window that's taller than it's wide, the table comes between the title and the rest. */
-@media (max-width: 900px) and (orientation: portrait) {
+/* In an upright or a very narrow window, the table comes between the title and the rest. */
+@media (max-width: 900px) and (orientation: portrait), (width < 480px) {
   main { display: flex; flex-direction: column; gap: 14px; height: auto; min-height: 100dvh; padding: 12px 0 24px }
   aside { display: contents }
   aside > * { order: 3; margin-inline: 16px }
   aside > header, .cities { order: 0; align-items: center }
   h1 { font-size: 1.6rem }
   .cities { margin-top: -10px }
-  .stage { order: 1; aspect-ratio: 1 / 1.12 }
+
+  /* A finger on the table never scrolls the page, so the table never fills the window. */
+  .stage { order: 1; width: 100%; max-height: max(100svh - 120px, 50svh); aspect-ratio: 1 / 1.12 }
   .controls { order: 2; margin-top: 0 }
 }
 

@@ -39,7 +39,7 @@ view Page() {
       <panel.Ledger/>
       <panel.Controls/>
     </aside>
-    <section class="stage">
+    <section class="stage" class.zoomed={stage.is_zoomed}>
       <Stage/>
       <Caption/>
       if play.is_finished { <Plaque/> }

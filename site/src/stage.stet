@@ -10,6 +10,17 @@ import ./scene/camera { Camera }
 import ./scene/painter { Painter }
 import ./viewpoint
 
+// Whether the page has been pinched larger.
+pub var is_zoomed = false
+
+task follow_zoom {
+  viewport = window.visual_viewport else return
+  loop {
+    @is_zoomed = viewport.scale > 1.01
+    _ = await viewport.next_resize()
+  }
+}
+
 pub view Stage() {
   <canvas id="models" hidden></canvas>
   <canvas id="ground" aria-hidden="true"></canvas>

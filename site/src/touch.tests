@@ -1,6 +1,6 @@
 // Getting about the page with a finger.
 import test_tabs { BoundingBox, BrowserTab, becomes_true, css, open_blank_tab, wait }
-import ./geometry { lifted }
+import ./geometry { Point, lifted, point }
 import ./helpers { after_one, hold_button, lying, pixel_of, plate }
 import ./plate/rim
 import ./scene/clamps { resting_places }
@@ -33,13 +33,13 @@ fn Screen.shows(self, box: BoundingBox) -> Bool {
   0.0 <= box.y + box.height / 2.0 <= F64(@height) and 0.0 <= box.x + box.width / 2.0 <= F64(@width)
 }
 
-// This tries both ends of the window, and keeps a fingertip's width from its edges.
+// This tries both ends of the window and its middle, and keeps a fingertip's width from its edges.
 fn Screen.can_swipe_to(self, button: Str) -> Bool {
   height = F64(@height)
   for i in 0..24 {
     box = @tab.bounding_box(button)
     if @shows(box) { return true }
-    from = if i % 2 == 0 { 40.0 } else { height - 40.0 }
+    from = [40.0, height / 2.0, height - 40.0][i % 3]
     @swipe(from, (from + height / 2.0 - box.y).clamp(0.0, height - 1.0))
   }
 
@@ -56,21 +56,27 @@ test "on a nearly square screen, a finger gets past the table to the buttons, an
   for button in ["Undo", hold_button(:harbour), "Carillon"] { expect screen.can_swipe_to(button) }
 }
 
+// A step on the table itself would scroll it into view, so the finger is aimed at the whole page.
+fn Screen.place_of(self, at: Point) -> Point {
+  table = @tab.bounding_box(plate())
+  pixel_of(@tab, lifted(at, 0.0)) + point(table.x, table.y + @scrolled())
+}
+
 test "a finger that bows or drags a clamp doesn't scroll the page" {
   set_time_limit(5m)
   (width, height) = each((690, 700), (690, 750), (673, 700), (390, 400))
   screen = open_screen(width, height)
   tab = screen.tab
   tab.scroll_by(css("h1"), 0.0, 116.0)
-  halo = pixel_of(tab, lifted(rim.place_of(6), 0.0))
-  tab.finger_down(plate(), halo.x, halo.y)
+  halo = screen.place_of(rim.place_of(6))
+  tab.finger_down(css("html"), halo.x, halo.y)
   wait(2s)
   tab.finger_up()
   expect lying(tab) == after_one
   for (from, to) in [(rim.place_of(40), rim.place_of(15)), (resting_places[0], rim.place_of(70))] {
-    (start, end) = (pixel_of(tab, lifted(from, 0.0)), pixel_of(tab, lifted(to, 0.0)))
-    tab.finger_down(plate(), start.x, start.y)
-    tab.finger_move(plate(), end.x, end.y)
+    (start, end) = (screen.place_of(from), screen.place_of(to))
+    tab.finger_down(css("html"), start.x, start.y)
+    tab.finger_move(css("html"), end.x, end.y)
     tab.finger_up()
   }
 
@@ -139,11 +145,14 @@ test "the table can be pinched just while the page is zoomed in, when it may fil
   set_time_limit(2m)
   tab = open_screen(390, 800).tab
   expect tab.count(css(".stage.zoomed")) == 0
-  for (finger, x) in [(1, 150.0), (2, 240.0)] {
-    tab.finger_down(css("html"), x, 104.0, finger: finger)
+  for (finger, x) in [(1, 150.0), (2, 200.0)] {
+    tab.finger_down(css("html"), x, 30.0, finger: finger)
   }
 
-  tab.finger_move(css("html"), 340.0, 104.0, finger: 2)
+  for (finger, x) in [(1, 20.0), (2, 340.0)] {
+    tab.finger_move(css("html"), x, 30.0, finger: finger)
+  }
+
   expect becomes_true(2s, () => tab.count(css(".stage.zoomed")) == 1)
   for finger in [1, 2] { tab.finger_up(finger: finger) }
   expect becomes_true(2s, () => tab.count(css(".stage.zoomed")) == 0)
