@@ -38,8 +38,16 @@ function listenForRestoring() {
   }));
 }
 
+// A browser restores each canvas by itself, and what's drawn on one in the meantime is lost.
+function wipe(id, event) {
+  const canvas = document.getElementById(id);
+  canvas.getContext("2d").reset();
+  canvas.dispatchEvent(new Event(event));
+}
+
 // Of 255. A missing building changes some pixel by over 100.
 const tolerance = 30;
+const faults = [];
 
 await withPage(async ({ send, run }) => {
   const press = (type, key) => send("Input.dispatchKeyEvent", { type, key });
@@ -53,7 +61,7 @@ await withPage(async ({ send, run }) => {
       return colors.some((color, at) => Math.abs(color - before.pictures[i].colors[at]) > tolerance);
     });
 
-    assert.deepEqual(changed.map(({ id }) => id), [], `some canvases differ after ${loss}`);
+    for (const { id } of changed) faults.push(`#${id} differs after ${loss}`);
     assert.equal(after.words, before.words);
     assert.ok(after.saves === before.saves, `the saves have changed after ${loss}`);
   }
@@ -70,4 +78,20 @@ await withPage(async ({ send, run }) => {
     await send("Browser.crashGpuProcess");
     await run(async () => { await window.restored });
   });
+
+  for (const view of ["from the seat", "from above"]) {
+    for (const { id } of (await run(look)).pictures) {
+      await expectToComeBack(`#${id} alone is lost, ${view}`, async () => {
+        await run(wipe, id, "contextlost");
+        await run(letTimePass, 100);
+        await run(wipe, id, "contextrestored");
+      });
+    }
+
+    await press("keyDown", "v");
+    await press("keyUp", "v");
+    await run(letTimePass, 2500);
+  }
 });
+
+assert.deepEqual(faults, []);
