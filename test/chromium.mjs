@@ -19,7 +19,7 @@ function serveSite() {
     const file = join(process.env.SITE, request.url === "/" ? "index.html" : request.url);
     if (!existsSync(file)) return response.writeHead(404).end();
     response.writeHead(200, { "content-type": types[extname(file)] ?? "" }).end(readFileSync(file));
-  }).listen(process.env.PORT, "127.0.0.1");
+  }).listen(0, "127.0.0.1");
 }
 
 // Gives a function that sends one of DevTools' commands, and waits for its result.
@@ -42,6 +42,8 @@ function connect(browser) {
 // `steps` gets `send`, for DevTools' commands, and `run`, which calls a function in the page.
 export async function withPage(steps) {
   const server = serveSite();
+  await once(server, "listening");
+  const url = `http://127.0.0.1:${server.address().port}/`;
   const profile = mkdtempSync(join(tmpdir(), "plate-"));
   const browser = spawn(
     process.env.CHROME ?? process.env.CHROME_PATH ?? "chromium",
@@ -52,7 +54,7 @@ export async function withPage(steps) {
   const closed = once(browser, "close");
   try {
     const stopped = closed.then(() => Promise.reject(Error("Chromium ended, or ran out of time")));
-    await Promise.race([openPage(connect(browser)).then(steps), stopped]);
+    await Promise.race([openPage(connect(browser), url).then(steps), stopped]);
   } finally {
     browser.kill();
     await closed;
@@ -61,7 +63,7 @@ export async function withPage(steps) {
   }
 }
 
-async function openPage(sendToBrowser) {
+async function openPage(sendToBrowser, url) {
   const { targetId } = await sendToBrowser("Target.createTarget", { url: "about:blank" });
   const { sessionId } = await sendToBrowser("Target.attachToTarget", { targetId, flatten: true });
   const send = (method, params) => sendToBrowser(method, params, sessionId);
@@ -69,7 +71,7 @@ async function openPage(sendToBrowser) {
     width: 700, height: 500, deviceScaleFactor: 1, mobile: false,
   });
 
-  await send("Page.navigate", { url: `http://127.0.0.1:${process.env.PORT}/` });
+  await send("Page.navigate", { url });
   async function run(action, ...values) {
     const { result, exceptionDetails } = await send("Runtime.evaluate", {
       expression: `(${action})(...${JSON.stringify(values)})`, awaitPromise: true, returnByValue: true,

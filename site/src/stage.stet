@@ -10,6 +10,10 @@ import ./scene/camera { Camera }
 import ./scene/painter { Painter }
 import ./viewpoint
 
+// What the two slow layers show at present.
+data Drawn { ground: picture.Ground? = none, skyline: picture.Skyline? = none }
+var drawn = Drawn {}
+
 // Whether the page has been pinched larger.
 pub var is_zoomed = false
 
@@ -40,10 +44,12 @@ pub view Stage() {
 }
 
 fn animate(canvas: HTMLCanvasElement) {
-  var drawn = Drawn {}
+  // A canvas that the browser has restored is blank. The event doesn't bubble, so it's captured.
+  document.on_contextrestored(_ => @drawn = Drawn {}, capture: true)
+
   var last_frame: F64? = none
   loop {
-    draw(canvas, edit drawn)
+    draw(canvas)
 
     // A hidden tab gets no frames, so a long gap counts as a short one.
     now = await Window.next_frame()
@@ -60,19 +66,16 @@ fn pass_time(seconds: F64) {
   picture.pass_time(seconds)
 }
 
-// What the two slow layers show at present.
-data Drawn { ground: picture.Ground? = none, skyline: picture.Skyline? = none }
-
-fn draw(canvas: HTMLCanvasElement, edit drawn: Drawn) {
+fn draw(canvas: HTMLCanvasElement) {
   size = point(F64(canvas.client_width), F64(canvas.client_height))
   if size.x < 10.0 or size.y < 10.0 { return }
   (floor, models) = (document.element("canvas#ground"), document.element("canvas#models"))
   life = painter_on(canvas, size) else return
   ground = picture.ground(point(F64(canvas.width), F64(canvas.height)))
   wanted = Drawn { ground, skyline: picture.skyline_now }
-  if drawn.ground != wanted.ground { picture.draw_ground(painter_on(floor, size) else return) }
-  if drawn != wanted { picture.draw_models(painter_on(models, size) else return) }
-  drawn = wanted
+  if @drawn.ground != wanted.ground { picture.draw_ground(painter_on(floor, size) else return) }
+  if @drawn != wanted { picture.draw_models(painter_on(models, size) else return) }
+  @drawn = wanted
   picture.draw_life(life, models)
 }
 
