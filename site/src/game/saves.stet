@@ -273,8 +273,9 @@ pub proof fn clamps_come_back_with_their_game(
   game: Game,
   held: Tools,
   revision: u32,
+  step: RawJson?,
 ) {
-  spec saved = SavedGame { ..SavedGame(game, clamps: held.clamps), revision }
+  spec saved = SavedGame { ..SavedGame(game, clamps: held.clamps), revision, step }
 
   require saves.save_of(game.city) == saved and saved.game() is not none
 
