@@ -52,6 +52,8 @@ pub fn Shelf.take_in(edit self, take stored: Saves) {
 
   @waiting.retain(saved => stored.revision_of(saved.city) <= saved.revision)
   @with_steps.retain(saved => stored.revision_of(saved.city) == saved.revision)
+
+  // Another tab's change of city is later than the one that's waiting.
   if stored.city != @stored.city { @chosen = none }
   @stored = stored
 }
@@ -74,6 +76,15 @@ fn without_step(saved: SavedGame) -> SavedGame { SavedGame { ..saved, step: none
 
 // What the browser is to hold, if it takes these of the waiting saves.
 pub fn Shelf.stored_with(self, offer: [SavedGame]) -> Saves {
+  // Each replaces its city's save, unless that's newer. A city waits just once.
+  claim if offer.all_distinct(saved => saved.city) {
+    every saved in offer {
+      @stored.revision_of(saved.city) > saved.revision
+        or result.save_of(saved.city)
+          == SavedGame { ..saved, revision: saved.revision.saturating_add(1) }
+    }
+  }
+
   // No other city loses its save or its step.
   claim every city: City {
     offer.any(saved => saved.city == city) or result.save_of(city) == @stored.save_of(city)
