@@ -3,7 +3,9 @@ import test_tabs { BrowserTab, wait }
 import ./game/cities { City }
 import ./game/game { Game }
 import ./game/saves { SavedGame, Saves }
-import ./helpers { caption, drag, ledger, open_studio, saves_in, stroke }
+import ./helpers {
+  caption, drag, held, ledger, open_studio, saves_in, stroke, toggle_hold, toggle_try,
+}
 import ./plate/rim
 import ./scene/clamps { resting_places }
 
@@ -42,6 +44,20 @@ test "stored text that can't be read is reported" {
   tab.store(:local, "saves", `{"city": 7`)
   tab.reload()
   expect ledger(tab) == ["6,000", "0", "0"] and caption(tab) == unreadable
+}
+
+test "the report of unreadable text outlasts a trial, but not a hold" {
+  set_time_limit(2m)
+  tab = open_studio()
+  tab.store(:local, "saves", `{"city": 7`)
+  tab.reload()
+  expect caption(tab) == unreadable
+  toggle_try(tab, :harbour)
+  expect caption(tab) == unreadable
+  toggle_hold(tab, :harbour)
+  expect caption(tab).starts_with("Press and hold")
+  tab.reload()
+  expect caption(tab).starts_with("Press and hold") and held(tab) == ["Harbour"]
 }
 
 fn grain_short(city: City) -> SavedGame {

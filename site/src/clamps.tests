@@ -154,6 +154,25 @@ test "nothing is saved during a drag, or for clamps that end up where they were"
   expect tab.stored(:local, "saves") == saved
 }
 
+test "C and X do nothing while a clamp is carried, and nor does C once both are set" {
+  set_time_limit(2m)
+  tab = open_studio()
+  point_to(tab, resting_places[0])
+  tab.pointer_down()
+  point_to(tab, rim.place_of(30))
+  expect helpers.caption(tab) == "Set the clamp on the rim, and a still line will run to it."
+  for key in ["x", "c"] { tab.press(key) }
+  tab.pointer_up()
+  expect_clamps(tab, [30])
+  point_to(tab, rim.place_of(90))
+  tab.press("c")
+  saved = tab.stored(:local, "saves")
+  point_to(tab, rim.place_of(60))
+  tab.press("c")
+  expect_clamps(tab, [30, 90])
+  expect helpers.saves_in(tab).games[0].clamps == [30, 90] and tab.stored(:local, "saves") == saved
+}
+
 test "a tab that follows another gets its clamps, but not a stroke that's under way" {
   set_time_limit(2m)
   (leader, follower) = (open_studio(), open_studio())

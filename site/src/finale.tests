@@ -90,3 +90,15 @@ test "buildings released in one stroke finish the city when it ends, and in the 
   expect order_shown(tab) == "Harbour, Observatory, Colonnade, Rotunda"
     and tab.is_visible("Aubade ✓")
 }
+
+test "the last city's plaque leads nowhere, and the architect has nothing left to do" {
+  set_time_limit(3m)
+  tab = open_studio()
+  tab.click("Carillon")
+  for notch in [30, 2, 54, 2, 14, 34, 50, 10, 18, 70, 22, 46] { stroke(tab, notch, 1s) }
+  expect tab.texts(css(".plaque p")) == ["Sung in 12 strokes, with 46 grains spilled"]
+  expect order_shown(tab)
+    == "Campanile, Gate, Theatre, Observatory, Harbour, Colonnade, Temple, Parliament"
+  expect tab.count(css(".plaque button")) == 1 and not tab.has_text(css(".plaque"), "On to")
+  expect tab.is_disabled("Hint") and tab.is_disabled("Play for me")
+}

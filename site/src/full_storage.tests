@@ -54,6 +54,19 @@ test "a tab whose save failed follows another that saves the same city" {
   expect lying(first) == poured
 }
 
+test "a change of city that couldn't be saved gets the notice, and is saved with the next change" {
+  set_time_limit(2m)
+  tab = open_studio()
+  tab.set_storage_full(true)
+  tab.click("Carillon")
+  expect has_notice(tab)
+  tab.set_storage_full(false)
+  toggle_hold(tab, :gate)
+  expect not has_notice(tab)
+  tab.reload()
+  expect tab.attribute("Carillon", "aria-pressed") == "true" and held(tab) == ["Gate"]
+}
+
 fn take_up_room(tab: BrowserTab, characters: Size) {
   tab.store(:local, "other", "x".repeat(characters))
 }

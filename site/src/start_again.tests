@@ -2,13 +2,32 @@ import test_tabs { BrowserTab, css, wait }
 import ./game/game { Game }
 import ./game/saves { SavedGame }
 import ./geometry { lifted }
-import ./helpers { caption, counts, ledger, load_save, open_studio, pixel_of, plate, stroke }
+import ./helpers {
+  caption, counts, drag, has_clamps, held, is_clamp_drawn, ledger, load_save, lying, open_studio,
+  pixel_of, plate, stroke, toggle_hold, toggle_try,
+}
 import ./keys
 import ./plate/rim
+import ./scene/clamps { resting_places }
 
 with test_tabs
 
 fn is_asking(tab: BrowserTab) -> Bool { tab.count(css("dialog")) == 1 }
+
+test "a hold, a trial and a clamp don't enable Start again, but a stroke does" {
+  set_time_limit(2m)
+  tab = open_studio()
+  toggle_hold(tab, :harbour)
+  toggle_try(tab, :rotunda)
+  drag(tab, resting_places[0], rim.place_of(30))
+  expect tab.is_disabled("Start again") and tab.is_disabled("Undo")
+  tab.reload()
+  wait(250ms)
+  expect held(tab) == ["Harbour"] and has_clamps(tab, "1 clamp") and is_clamp_drawn(tab, 30)
+  expect tab.is_disabled("Start again")
+  stroke(tab, 6, 1s)
+  expect lying(tab) == "22, 123, 399, 250" and tab.is_enabled("Start again")
+}
 
 test "one click on Start again leaves a building standing, and keeping it is the easy answer" {
   set_time_limit(2m)
