@@ -11,7 +11,7 @@ import ./panel
 import ./play
 import ./stage { Stage }
 
-// Nothing shakes the sand without going through Game.bow, which holds it to the game's own figure.
+// Nothing shakes the sand without going through Game.bow, which keeps it to the game's own figure.
 // The architect only rehearses, on a copy.
 claim never uses sand.shake except [Game.bow, architect.advise]
 
@@ -28,7 +28,7 @@ view Page() {
   <main
     class="light"
     on.keydown={keys.press(event)}
-    on.keyup={keys.release(event)}
+    on.keyup={keys.let_go(event)}
     on.mousedown={focus.hear_mouse_down(event)}
     on.focusin={focus.hear_focus(event.handle)}
   >

@@ -54,7 +54,7 @@ fn between_strokes() -> Text {
   }
 
   if hints.halt == :resting {
-    return "The architect rests after {hints.most_strokes} strokes. Carry on, or press Play for me again."
+    return "The architect rests after {hints.strokes_per_press} strokes. Carry on, or press Play for me again."
   }
 
   if hints.halt == :all_held {

@@ -4,9 +4,9 @@ import ./game/architect { Advice }
 import ./plate/rim { Notch }
 import ./play
 
-// For one press of Play for me. Undo holds more, so it can reach the plate that was handed over.
-pub const most_strokes = 30
-claim most_strokes < play.undo_steps
+// The most for one press of Play for me. Undo goes further back, to the plate that was handed over.
+pub const strokes_per_press = 30
+claim strokes_per_press < play.undo_steps
 
 // Why the architect has stopped short of finishing the city.
 pub type Halt = stumped | resting | all_held
@@ -18,7 +18,7 @@ pub var halt: Halt? = none
 var strokes_at_handover: Size = 0
 live strokes_played = play.game.strokes - @strokes_at_handover
 
-tested claim not play_on.running or @strokes_played <= most_strokes
+tested claim not play_on.running or @strokes_played <= strokes_per_press
 
 pub action ask() {
   skip if running
@@ -43,20 +43,21 @@ pub action play_on() {
     await sleep(700ms)
     play.lower_bow(:architect, for_ticks: architect.stroke_ticks)
     await until not play.is_bowing
-    if @strokes_played == most_strokes and not play.is_finished { return rest() }
+    if @strokes_played == strokes_per_press and not play.is_finished {
+      return halt_for(if play.is_all_held { :all_held } else { :resting })
+    }
+
     await sleep(if play.just_raised.is_empty() { 200ms } else { 2s })
   }
 }
 
-fn rest() {
-  (@advice, @halt) = (none, if play.is_all_held { :all_held } else { :resting })
-}
+fn halt_for(reason: Halt) { (@advice, @halt) = (none, reason) }
 
 // Rehearsing can take a second, so it's done off the page's own thread where that's possible.
 fn think() {
   play.let_go()
   play.accept_loss()
-  if play.is_all_held { return rest() }
+  if play.is_all_held { return halt_for(:all_held) }
   @halt = none
   (game, clamps) = (copy play.game, copy play.tools.clamps)
   answer = await worker.run(() => architect.advise(game, clamps))
@@ -65,7 +66,7 @@ fn think() {
   if @advice is some(advice) {
     play.place_clamps(advice.clamps, is_handover)
   } else {
-    @halt = :stumped
+    halt_for(:stumped)
   }
 }
 
@@ -82,7 +83,7 @@ pub fn forget() {
   @halt = none
 }
 
-// The rest of the advice only holds if it was followed, and if no building has changed the plate.
+// The rest of the advice only applies if it was followed, and if no building has changed the plate.
 pub fn stroke_ended(path: [Notch], has_raised: Bool) {
   @advice = if has_raised { none } else { @advice?.after(path) }
   @halt = none

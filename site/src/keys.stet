@@ -27,9 +27,9 @@ var is_space_for_bow = false
 
 pub fn press(event: KeyEvent) {
   focus.hear_key(event)
-  is_on_table = not focus.is_on_reached_button()
-  if event.key == " " and not event.repeat { @is_space_for_bow = is_on_table }
-  if event.key == " " and (is_on_table or @is_space_for_bow) {
+  is_on_reached_button = focus.is_on_reached_button()
+  if event.key == " " and not event.repeat { @is_space_for_bow = not is_on_reached_button }
+  if event.key == " " and (@is_space_for_bow or not is_on_reached_button) {
     event.prevent_default()
     if event.repeat { return }
     hints.stand_back()
@@ -41,11 +41,11 @@ pub fn press(event: KeyEvent) {
   }
 }
 
-pub fn release(event: KeyEvent) {
+pub fn let_go(event: KeyEvent) {
   if event.key != " " { return }
   if @is_space_for_bow { event.prevent_default() }
   @is_space_for_bow = false
-  play.release(:key)
+  play.let_go_by(:key)
 }
 
 // A key that's let go in another window is never reported.

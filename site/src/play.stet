@@ -21,12 +21,13 @@ const gripping_range = 0.25
 
 pub const undo_steps = 60
 
-pub type Holder = key | pointer | architect
+// Who or what is working the bow.
+pub type Bower = key | pointer | architect
 
 // `before` is the tools as they were when a clamp was picked up, and `without` lacks that clamp.
 type Hand =
   | empty
-  | bowing(before: Frozen<Snapshot>, holder: Holder)
+  | bowing(before: Frozen<Snapshot>, bower: Bower)
   | carrying(at: Point, before: Tools, without: Tools)
 
 live saves: Saves = storing.shelf.saves()
@@ -84,7 +85,7 @@ tested claim @is_bowing or not @progress.any(plot => plot.is_ready())
 // No proof can see a live value, so the figure that's drawn is checked throughout each page test.
 tested claim @figure == figure_of(@game, @tools)
 
-fn figure_of(played: Game, held: Tools) -> Figure { played.figure(held.bow, held.clamps) }
+fn figure_of(played: Game, tools: Tools) -> Figure { played.figure(tools.bow, tools.clamps) }
 
 fn loss_of(city: City) -> Loss? {
   if storing.is_unreadable { :unreadable } else { @saves.loss_of(city) }
@@ -229,19 +230,20 @@ fn raise_released(take before: Snapshot) -> ignorable Bool {
 }
 
 // With `for_ticks`, the bow lifts by itself after exactly that long.
-pub fn lower_bow(holder: Holder, for_ticks: Size? = none) {
+pub fn lower_bow(bower: Bower, for_ticks: Size? = none) {
   if @hand is not :empty or @game.is_finished() { return }
-  @hand = :bowing(Frozen.of(snapshot()), holder)
+  @hand = :bowing(Frozen.of(snapshot()), bower)
   @path = []
   @ticks_owed = 0.0
   @last_tick = for_ticks.map(ticks => @game.ticks + ticks)
 }
 
-pub fn release(released: Holder) {
+// Only whoever took up the bow can lift it, and only the pointer carries a clamp.
+pub fn let_go_by(who: Bower) {
   match @hand {
     :empty => {}
-    :bowing(_, holder) => if holder == released { let_go() }
-    :carrying(_, _, _) => if released == :pointer { let_go() }
+    :bowing(_, bower) => if bower == who { let_go() }
+    :carrying(_, _, _) => if who == :pointer { let_go() }
   }
 }
 

@@ -90,10 +90,10 @@ pub fn move(event: PointerEvent) {
   }
 }
 
-pub fn release(event: PointerEvent) {
+pub fn let_go(event: PointerEvent) {
   if @pressed_id != event.id { return }
   @pressed_id = none
-  play.release(:pointer)
+  play.let_go_by(:pointer)
 }
 
 pub fn cancel(event: PointerEvent) {

@@ -89,7 +89,7 @@ test "a click on a clamp doesn't lift the bow while Space is held" {
 
 type Control = space | on_rim | on_clamp | play_for_me
 
-fn hold(tab: BrowserTab, control: Control) {
+fn take_up(tab: BrowserTab, control: Control) {
   match control {
     :space => tab.key_down("space")
     :on_rim => helpers.start_stroke(tab, 6)
@@ -134,12 +134,12 @@ test "a stroke ends when the control that began it lets go, and not when another
 
   // A press takes the bow from the architect, so there the other control can only come first.
   if bower == :play_for_me or each(true, false) {
-    hold(tab, other)
+    take_up(tab, other)
     tab.press("ctrl+z")
-    hold(tab, bower)
+    take_up(tab, bower)
   } else {
-    hold(tab, bower)
-    hold(tab, other)
+    take_up(tab, bower)
+    take_up(tab, other)
   }
 
   let_go_of(tab, other)

@@ -36,7 +36,7 @@ pub view Stage() {
     class={pointer.cursor}
     on.pointerdown={pointer.press(event)}
     on.pointermove={pointer.move(event)}
-    on.pointerup={pointer.release(event)}
+    on.pointerup={pointer.let_go(event)}
     on.pointercancel={pointer.cancel(event)}
     on.contextmenu.prevent={}
     on.mount={await animate(element)}

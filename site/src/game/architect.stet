@@ -12,7 +12,7 @@ pub const stroke_ticks = 60
 
 const pinch_size = 160
 const notch_spacing = 4
-const most_strokes = 4
+const strokes_ahead = 4
 const rehearsals_kept = 5
 
 // A pinch is only a sample, so a rehearsal has to overfill a footprint a little to be trusted.
@@ -108,7 +108,7 @@ fn best_rehearsal(game: Game, clamps: [Notch]) -> Rehearsal {
 
   nothing_yet = Advice { clamps, notches: [], toward: studio.sites[0].building }
   var kept: List<Rehearsal> = [Rehearsal { advice: nothing_yet, pinch: pinch_of(game), merit: 0.0 }]
-  for _ in 0..most_strokes {
+  for _ in 0..strokes_ahead {
     invariant every rehearsal in kept { is_among(rehearsal.advice.toward, studio.sites) }
 
     var longer = List<Rehearsal>()

@@ -25,7 +25,7 @@ pub type Game {
 }
   // No grain is ever made or lost.
   claim @grains.size == @city.sand
-  // A building that stands holds exactly the sand that it needed, and no other holds any.
+  // A building that stands has exactly the sand that it needed, and no other has any.
   claim every building: Building {
     sand.built_into(@grains, building) == if @raised.has(building) { building.grains } else { 0 }
   }

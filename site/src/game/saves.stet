@@ -271,15 +271,15 @@ pub fn clamps_numbered(numbers: [Int]) -> List<Notch> {
 pub proof fn clamps_come_back_with_their_game(
   saves: Saves,
   game: Game,
-  held: Tools,
+  tools: Tools,
   revision: u32,
   step: RawJson?,
 ) {
-  spec saved = SavedGame { ..SavedGame(game, clamps: held.clamps), revision, step }
+  spec saved = SavedGame { ..SavedGame(game, clamps: tools.clamps), revision, step }
 
   require saves.save_of(game.city) == saved and saved.game() is not none
 
-  claim saves.clamps_of(game.city) == held.clamps
+  claim saves.clamps_of(game.city) == tools.clamps
 }
 
 pub proof fn no_clamps_cost_a_city(saved: SavedGame, clamps: List<Int>) {

@@ -23,7 +23,7 @@ pub type Vibration { harmonics: List<Harmonic> }
 pub fn Vibration.new(bow: Notch, load: Load) -> Vibration {
   pitch = pitch_of(bow, load)
   bowed = reach_of(rim.place_of(bow))
-  holds = holds_of(load, pitch)
+  attachments = attachments_of(load, pitch)
 
   flat = List.filled(modes.radial_steps + 1, 0.0)
   var vibration = Vibration {
@@ -31,7 +31,10 @@ pub fn Vibration.new(bow: Notch, load: Load) -> Vibration {
   }
 
   vibration.push(bowed, 1.0, pitch)
-  for i, force in reactions(holds, bowed, pitch) { vibration.push(holds[i].reach, force, pitch) }
+  for i, force in reactions(attachments, bowed, pitch) {
+    vibration.push(attachments[i].reach, force, pitch)
+  }
+
   vibration
 }
 
@@ -70,25 +73,25 @@ fn coupling(a: Reach, b: Reach, pitch: F64) -> F64 {
   swing
 }
 
-// A point that pushes back. `give` is how far it swings for each unit of its force.
-data Hold { reach: Reach, give: F64 }
+// A weight or a clamp, which pushes back. `give` is how far it swings for each unit of its force.
+data Attachment { reach: Reach, give: F64 }
 
 // A weight pushes back by its inertia, and a clamp doesn't give at all.
-fn holds_of(load: Load, pitch: F64) -> List<Hold> {
+fn attachments_of(load: Load, pitch: F64) -> List<Attachment> {
   weights = load.weights.map(weight => {
-    Hold { reach: reach_of(weight.at), give: 1.0 / (weight.mass * pitch * pitch) }
+    Attachment { reach: reach_of(weight.at), give: 1.0 / (weight.mass * pitch * pitch) }
   })
 
-  weights + load.clamps.map(notch => Hold { reach: reach_of(rim.place_of(notch)), give: 0.0 })
+  weights + load.clamps.map(notch => Attachment { reach: reach_of(rim.place_of(notch)), give: 0.0 })
 }
 
-// Each hold's swing comes from the bow and from every hold, so their forces are found together.
-fn reactions(holds: [Hold], bowed: Reach, pitch: F64) -> List<F64> {
+// Each attachment's swing comes from the bow and from them all, so their forces are found together.
+fn reactions(attachments: [Attachment], bowed: Reach, pitch: F64) -> List<F64> {
   var rows = List<List<F64>>()
-  for i, hold in holds {
-    var row = holds.map(other => -coupling(hold.reach, other.reach, pitch))
-    row[i] += hold.give
-    row.push(coupling(hold.reach, bowed, pitch))
+  for i, attachment in attachments {
+    var row = attachments.map(other => -coupling(attachment.reach, other.reach, pitch))
+    row[i] += attachment.give
+    row.push(coupling(attachment.reach, bowed, pitch))
     rows.push(row)
   }
 

@@ -1,7 +1,7 @@
 // The inductions that a game's claims rest on.
 part of game
 
-spec fn held_by(sites: [Site], grains: [Grain]) -> Int {
+spec fn built_on(sites: [Site], grains: [Grain]) -> Int {
   sites.sum(site => sand.built_into(grains, site.building))
 }
 
@@ -11,7 +11,7 @@ proof fn needs_split(sites: [Site], raised: [Building], grains: [Grain]) {
   }
 
   claim needed_by(sites)
-    == held_by(sites, grains) + needed_by(sites.filter(site => not raised.has(site.building)))
+    == built_on(sites, grains) + needed_by(sites.filter(site => not raised.has(site.building)))
 
   if not sites.is_empty() { needs_split(sites[..sites.size - 1], raised, grains) }
 }
@@ -21,7 +21,7 @@ proof fn built_sand_is_on_the_plan(city: City, grains: [Grain]) {
     if grain.fate is :built(building) { city.has(building) }
   }
 
-  claim held_by(city.sites(), grains)
+  claim built_on(city.sites(), grains)
     == grains.size
       - grains.count(grain => grain.fate == :loose)
       - grains.count(grain => grain.fate == :spilled)
@@ -31,20 +31,20 @@ proof fn built_sand_is_on_the_plan(city: City, grains: [Grain]) {
 
     // No plan has a building twice, so no grain is counted twice.
     prove city.sites().all_distinct(site => site.building)
-    last_grain_is_held_once(city.sites(), grains)
+    last_grain_is_counted_once(city.sites(), grains)
   }
 }
 
-proof fn last_grain_is_held_once(sites: [Site], grains: [Grain]) {
+proof fn last_grain_is_counted_once(sites: [Site], grains: [Grain]) {
   require not grains.is_empty(), sites.all_distinct(site => site.building)
-  claim held_by(sites, grains) - held_by(sites, grains[..grains.size - 1])
+  claim built_on(sites, grains) - built_on(sites, grains[..grains.size - 1])
     == if any site in sites { grains[grains.size - 1].fate == :built(site.building) } {
       1
     } else {
       0
     }
 
-  if not sites.is_empty() { last_grain_is_held_once(sites[..sites.size - 1], grains) }
+  if not sites.is_empty() { last_grain_is_counted_once(sites[..sites.size - 1], grains) }
 }
 
 proof fn building_adds_no_sand(site: Site, buildings: [Building], before: [Grain], after: [Grain]) {
