@@ -1,14 +1,13 @@
 // What's kept in the browser between visits.
 import json { Json, RawJson }
-import ../geometry { Point, point }
 import ../plate/rim { Notch }
 import ./cities { Building, City, Site }
 import ./game { Game }
-import ./sand { Fate, Grain }
+import ./lenient { buildings_named, clamps_numbered, names_of, numbers_of }
+import ./places { Place, grains_at, places_of, point_at }
+import ./sand { Grain }
 import ./snapshots { Snapshot }
 import ./tools { Tools }
-
-part lemmas/saves
 
 pub data Saves {
   // The one that was last on the table.
@@ -20,10 +19,6 @@ pub data Saves {
 
 pub Saves is Json
 
-// A place is kept in ten-thousandths of a radius, which is far finer than a pixel.
-pub type Place = (i16, i16)
-const steps_per_radius = 10000.0
-
 pub data SavedGame {
   city: City,
   raised: List<Building>,
@@ -33,9 +28,7 @@ pub data SavedGame {
   strokes: u32,
   // How many times the city has been saved. Unlike the strokes, it goes up on Undo too.
   revision: u32 = 0,
-  // These aren't Notches, since one that was out of range would make every city unreadable.
   clamps: List<Int> = [],
-  // For the same reason, these are names and not Buildings.
   held: List<Text> = [],
   // The step that Undo would take back next. It's left unread here, so it can't spoil the rest.
   step: RawJson? = none,
@@ -51,83 +44,8 @@ pub fn SavedGame.new(game: Game, clamps: [Notch] = []) -> SavedGame {
     spilled: places_of(game, :spilled),
     ticks: u32.wrap(game.ticks),
     strokes: u32.wrap(game.strokes),
-    clamps: clamps.map(notch => Int(notch)),
-    held: game.held.map(building => "{building.name}"),
-  }
-}
-
-fn places_of(game: Game, fate: Fate) -> List<Place> {
-  grains = game.grains.filter(grain => grain.fate == fate)
-  grains.map(grain => place_of(grain.at, game.city))
-}
-
-// Even the corner of a footprint has a place within two steps of its tip.
-const nearby_steps = [-2.0, -1.0, 0.0, 1.0, 2.0]
-
-// Where rounding would carry a grain over an edge, it's given the nearest place on its own side.
-fn place_of(at: Point, city: City) -> Place {
-  claim result == rounded(at) or sand.is_on_plate(point_at(result)) == sand.is_on_plate(at)
-
-  if lie_alike(point_at(rounded(at)), at, city) { return rounded(at) }
-  var best = rounded(at), best_gap = 1.0
-  for east in nearby_steps {
-    for north in nearby_steps {
-      place = rounded(at + point(east, north) / steps_per_radius)
-      gap = (point_at(place) - at).length()
-      if gap < best_gap and lie_alike(point_at(place), at, city) { (best, best_gap) = (place, gap) }
-    }
-  }
-
-  best
-}
-
-fn lie_alike(a: Point, b: Point, city: City) -> Bool {
-  sand.is_on_plate(a) == sand.is_on_plate(b)
-    and city.sites().all(site => site.footprint.contains(a) == site.footprint.contains(b))
-}
-
-fn rounded(at: Point) -> Place { (in_steps(at.x), in_steps(at.y)) }
-
-fn point_at(place: Place) -> Point { point(F64(place.0), F64(place.1)) / steps_per_radius }
-
-fn in_steps(length: F64) -> i16 {
-  claim if length.abs() <= 1.1 {
-    (F64(result) / steps_per_radius - length).abs() <= 0.000101
-  } else {
-    (F64(result) / steps_per_radius).abs() >= 1.05
-  }
-
-  i16((length * steps_per_radius).to_int_clamped(-20000, 20000))
-}
-
-fn grains_at(places: [Place], fate: Fate) -> List<Grain> {
-  places.map(place => grain_at(place, fate))
-}
-
-// An older save may have a grain that was rounded just across the rim, so that is nudged back.
-fn grain_at(place: Place, fate: Fate) -> Grain {
-  at = point_at(place)
-  match fate {
-    :loose if not sand.is_on_plate(at) => Grain { at: at * 0.9997, fate }
-    :spilled if sand.is_on_plate(at) => Grain { at: at * 1.0003, fate }
-    else => Grain { at, fate }
-  }
-}
-
-// So rounding is never the reason that a save is refused.
-pub proof fn saved_grain_keeps_its_side_of_the_rim(at: Point, city: City) {
-  spec place = place_of(at, city)
-  claim if sand.is_on_plate(at) { sand.is_on_plate(grain_at(place, :loose).at) }
-  claim if not sand.is_on_plate(at) { not sand.is_on_plate(grain_at(place, :spilled).at) }
-
-  x = F64(in_steps(at.x)) / steps_per_radius
-  y = F64(in_steps(at.y)) / steps_per_radius
-  prove identical(at.length_squared(), at.x * at.x + at.y * at.y)
-  if at.x.abs() <= 1.1 and at.y.abs() <= 1.1 {
-    nudge_is_enough(at.x, at.y, x, y)
-  } else {
-    far_is_off(at.x, at.y)
-    far_is_off(x, y)
+    clamps: numbers_of(clamps),
+    held: names_of(game.held),
   }
 }
 
@@ -170,12 +88,6 @@ fn SavedGame.game(self) -> Game? {
   }
 
   Game.restored(@city, grains, @raised, @ticks, @strokes, held: buildings_named(@held))
-}
-
-pub fn buildings_named(names: [Text]) -> List<Building> {
-  claim every building: Building { result.has(building) == names.has(building.name) }
-
-  names.filter_map(name => Building.from_name(name))
 }
 
 // A city starts afresh if it has no save that can be used.
@@ -260,12 +172,6 @@ pub fn Saves.clamps_of(self, city: City) -> List<Notch> {
 
   saved = @save_of(city) else return []
   if saved.game() is none { [] } else { clamps_numbered(saved.clamps) }
-}
-
-pub fn clamps_numbered(numbers: [Int]) -> List<Notch> {
-  if numbers.any(number => Notch.of(number) is none) { return [] }
-  notches = numbers.map(number => Notch(number))
-  if tools.can_be_set(notches) { notches } else { [] }
 }
 
 pub proof fn clamps_come_back_with_their_game(

@@ -1,6 +1,7 @@
-import ../geometry { polar }
+import ../geometry { point, polar }
 import ../helpers { solution_of }
 import ../plate/rim { Notch }
+import ./sand { Fate }
 import ./tools { Tools }
 
 fn played() -> Game {
@@ -74,7 +75,7 @@ test "a save with a grain on the wrong side of the rim is refused" {
   expect Saves { games: [saved] }.game_of(:aubade) == Game(:aubade)
 }
 
-// Rounding carries many of these across the rim, which mustn't cost the player the city.
+// Truncating carries many of these across the rim, which mustn't cost the player the city.
 test "a game comes back though all its sand is within a hair of the rim" {
   radius = each(1.0, 1.0 + 1e-12, 1.00005, 0.99995)
   places = List.filled_by(6000, i => polar(radius, F64(i)))
@@ -88,7 +89,7 @@ test "a game comes back though all its sand is within a hair of the rim" {
   }
 }
 
-test "an older save comes back though its grains were rounded across the rim" {
+test "an older save comes back though its grains were stored across the rim" {
   game = played()
   var saved = SavedGame(game)
   saved.loose[0] = (7072, 7071)
@@ -125,7 +126,7 @@ fn expect_to_come_back(game: Game) {
 // In millionths of a radius, so that a hundred make one step of a saved place.
 type Hair = Int where -200 <= it <= 200
 
-// An outline includes the corners, where there's least room for a rounded place. So much sand can
+// An outline includes the corners, where there's least room for a stored place. So much sand can
 // only rest on a footprint that's held.
 test "a game comes back though all its sand is on the footprints' edges" (city: City, hair: Hair) {
   places = city.sites().flat_map(site => site.footprint.outline(margin: F64(hair) / 1e6))

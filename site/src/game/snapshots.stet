@@ -4,8 +4,8 @@ import ../geometry { point }
 import ../plate/rim { Notch }
 import ./cities { Building, City }
 import ./game { Game }
+import ./lenient { buildings_named, clamps_numbered, names_of, numbers_of }
 import ./sand { Fate, Grain }
-import ./saves
 import ./tools
 
 part lemmas/snapshots
@@ -14,7 +14,8 @@ part lemmas/snapshots
 pub data Snapshot { game: Game, clamps: List<Notch> }
 
 // A grain's hops depend on its number and its exact place. So that the same stroke gives the same
-// result after Undo, these grains are neither sorted nor rounded, as a SavedGame's are.
+// result after Undo, these grains keep both. A SavedGame groups its grains by fate, and truncates
+// their places.
 pub data SavedSnapshot {
   city: City,
   grains: List<(F64, F64, Fate)>,
@@ -34,8 +35,8 @@ pub fn Snapshot.saved(self) -> SavedSnapshot {
     raised: @game.raised,
     ticks: u32.wrap(@game.ticks),
     strokes: u32.wrap(@game.strokes),
-    clamps: @clamps.map(notch => Int(notch)),
-    held: @game.held.map(building => "{building.name}"),
+    clamps: numbers_of(@clamps),
+    held: names_of(@game.held),
   }
 }
 
@@ -49,12 +50,12 @@ pub fn read(written: RawJson, city: City) -> Snapshot? {
 
   // As in any save, a building that was left waiting with its sand stands.
   game.raise_ready()
-  Snapshot { game, clamps: saves.clamps_numbered(saved.clamps) }
+  Snapshot { game, clamps: clamps_numbered(saved.clamps) }
 }
 
 fn SavedSnapshot.game(self) -> Game? {
   grains = @grains.map(((x, y, fate)) => Grain { at: point(x, y), fate })
-  Game.restored(@city, grains, @raised, @ticks, @strokes, held: saves.buildings_named(@held))
+  Game.restored(@city, grains, @raised, @ticks, @strokes, held: buildings_named(@held))
 }
 
 // A step begins with the bow up. The counts of a save last for two years of bowing.
@@ -70,6 +71,6 @@ pub proof fn reads_back(step: Snapshot) {
   claim if read(step.written(), step.game.city) returns kept { identical(kept, some(step)) }
 
   game_reads_back(step)
-  prove saves.clamps_numbered(step.saved().clamps) == step.clamps
+  prove clamps_numbered(step.saved().clamps) == step.clamps
   prove identical(json.try_decode<SavedSnapshot>(step.written().text()), some(step.saved()))
 }

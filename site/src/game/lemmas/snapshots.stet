@@ -14,7 +14,7 @@ proof fn game_reads_back(step: Snapshot) {
 }
 
 proof fn names_read_back(buildings: [Building]) {
-  claim saves.buildings_named(buildings.map(building => "{building.name}")) == buildings
+  claim buildings_named(names_of(buildings)) == buildings
 
   if not buildings.is_empty() { names_read_back(buildings[..buildings.size - 1]) }
 }

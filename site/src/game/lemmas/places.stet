@@ -1,5 +1,5 @@
-// What rounding can do to a grain's distance from the middle.
-part of saves
+// What cutting a place short can do to a grain's distance from the middle.
+part of places
 
 proof fn far_is_off(x: F64, y: F64) {
   require not (x.abs() < 1.05 and y.abs() < 1.05)
