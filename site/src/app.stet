@@ -4,8 +4,8 @@ import ./finale { Plaque }
 import ./focus
 import ./game/architect
 import ./game/game { Game }
+import ./game/opening
 import ./game/sand
-import ./game/saves { Saves }
 import ./keys
 import ./panel
 import ./play
@@ -19,7 +19,7 @@ claim never uses sand.shake except [Game.bow, architect.advise]
 // opening a city.
 claim before play.clear_plate(cleared) { cleared.raised.is_empty() or dialog.confirm returned true }
 
-claim never uses Game.new except [play.clear_plate, Saves.game_of]
+claim never uses Game.new except [play.clear_plate, opening.game_of]
 
 // Only the player changes a hold. Saving just copies the holds to the sand from before a stroke.
 claim never uses Game.set_holds except [play.hold, play.release_hold, play.save]

@@ -3,7 +3,9 @@ import json
 import random
 import test_tabs { BrowserTab, wait }
 import ./game/cities { Building, City }
+import ./game/opening
 import ./game/saves { SavedGame, Saves }
+import ./game/shelf { Shelf }
 import ./helpers {
   after_one, after_two, caption, held, lying, open_studio, poured, saves_in, stroke, toggle_hold,
 }
@@ -215,7 +217,7 @@ test "whenever the storage fills or clears, two tabs save all that there's room 
     stored = saves_in(tab)
     expect stored.games.size == model.saved.size
     for saved_city, holds in model.saved {
-      expect stored.game_of(saved_city).held.sorted_by(it => Int(it))
+      expect opening.game_of(Shelf(stored), saved_city).held.sorted_by(it => Int(it))
         == holds.sorted_by(it => Int(it))
     }
   }

@@ -4,6 +4,7 @@ import test_tabs { BrowserTab, TestColor, css, open_tab, wait }
 import ./game/cities { Building, City }
 import ./game/game { Game }
 import ./game/saves { SavedGame, Saves }
+import ./game/shelf { Shelf }
 import ./geometry { Point, Point3, lifted, point }
 import ./plate/rim { Notch }
 import ./scene/camera { Camera }
@@ -26,6 +27,10 @@ pub fn load_save(tab: BrowserTab, saved: SavedGame) {
 pub fn saves_in(tab: BrowserTab) -> Saves {
   json.decode<Saves>(tab.stored(:local, "saves") else panic("nothing is saved"))
 }
+
+pub fn shelf_with(take saved: SavedGame) -> Shelf { Shelf(Saves { games: [saved] }) }
+
+pub fn shelf_from(text: Str) -> Shelf { Shelf(json.decode<Saves>(text)) }
 
 pub fn strokes_saved(tab: BrowserTab) -> Int { saves_in(tab).games[0].strokes }
 

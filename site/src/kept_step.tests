@@ -1,6 +1,8 @@
 import json
 import test_tabs { BrowserTab, css, wait }
 import ./game/cities { City }
+import ./game/opening
+import ./game/shelf { Shelf }
 import ./game/snapshots { SavedSnapshot }
 import ./helpers {
   after_one, after_two, bow_two_strokes, caption, drag, has_clamps, held, is_clamp_drawn, ledger,
@@ -95,7 +97,7 @@ test "Start again is kept as a step, with the holds and clamps that it took off"
   wait(250ms)
   expect ledger(tab) == ["5,350", "650", "0"] and held(tab) == ["Harbour"]
   expect has_clamps(tab, "1 clamp") and is_clamp_drawn(tab, 90)
-  expect saves_in(tab).clamps_of(:aubade) == [90]
+  expect opening.clamps_of(Shelf(saves_in(tab)), :aubade) == [90]
 }
 
 test "the architect's first move of the clamps is kept as a step" {

@@ -5,7 +5,8 @@ import extra/undo
 import widgets/dialog
 import ./game/cities { Building, City }
 import ./game/game { Bowing, Game }
-import ./game/saves { Loss, SavedGame, Saves }
+import ./game/opening
+import ./game/saves { SavedGame }
 import ./game/snapshots { Snapshot }
 import ./game/tools { Tools, clamp_count }
 import ./geometry { Point }
@@ -30,22 +31,21 @@ type Hand =
   | bowing(before: Frozen<Snapshot>, bower: Bower)
   | carrying(at: Point, before: Tools, without: Tools)
 
-live saves: Saves = storing.shelf.saves()
 live other_tabs = storage.watch(storing.storage_key, on.outside_change: hear_other_tab())
 
-pub var game = @saves.game_of(@saves.city)
-pub var tools = Tools.with_clamps(@saves.clamps_of(@saves.city))
+pub var game = opening.game_of(storing.shelf, storing.shelf.stored.city)
+pub var tools = Tools.with_clamps(opening.clamps_of(storing.shelf, storing.shelf.stored.city))
 var hand = Hand.empty
-var history = history_of(@saves.city)
+var history = history_of(storing.shelf.stored.city)
 
 // The revision of the stored save that the game on the table carries on from.
-var revision = @saves.revision_of(@saves.city)
+var revision = storing.shelf.revision_of(storing.shelf.stored.city)
 
 // Whether the latest change to the game was made in another tab.
 pub var has_caught_up = false
 
 // What the player has to be told of the city's save, until the next one replaces it.
-pub var loss = loss_of(@saves.city)
+pub var loss = opening.loss_of(storing.shelf, storing.shelf.stored.city)
 
 // The buildings that the latest stroke or release raised.
 pub var just_raised = List<Building>()
@@ -72,7 +72,7 @@ pub live still_lines = @figure.still_lines()
 pub live tally = @game.tally()
 pub live progress = @game.progress()
 
-live finished_saves = City.all.filter(city => @saves.is_finished(city))
+live finished_saves = City.all.filter(city => opening.is_finished(storing.shelf, city))
 
 // A release during a stroke can finish the save before it finishes the game on the table.
 pub fn has_finished(city: City) -> Bool {
@@ -87,13 +87,9 @@ tested claim @figure == figure_of(@game, @tools)
 
 fn figure_of(played: Game, tools: Tools) -> Figure { played.figure(tools.bow, tools.clamps) }
 
-fn loss_of(city: City) -> Loss? {
-  if storing.is_unreadable { :unreadable } else { @saves.loss_of(city) }
-}
-
 fn history_of(city: City) -> undo.History<Snapshot> {
   var opened = undo.History<Snapshot>.new(max_steps: undo_steps)
-  if @saves.step_of(city) is some(step) { opened.record(step) }
+  if opening.step_of(storing.shelf, city) is some(step) { opened.record(step) }
   opened
 }
 
@@ -124,7 +120,7 @@ fn save() {
   step = step_to_keep()
   saved = SavedGame { ..SavedGame(at_rest, clamps: clamps_at_rest()), step }
   if storing.keep(saved, @revision) {
-    @revision = @saves.revision_of(@game.city)
+    @revision = storing.shelf.revision_of(@game.city)
     @has_caught_up = false
     @loss = none
   } else {
@@ -152,17 +148,17 @@ fn hear_other_tab() {
 }
 
 fn catch_up() {
-  if @saves.revision_of(@game.city) <= @revision { return }
+  if storing.shelf.revision_of(@game.city) <= @revision { return }
   restore(@game.city)
   @has_caught_up = true
 }
 
 // A stroke that's under way is dropped, along with all else that came of the game on the table.
 fn restore(city: City) {
-  @game = @saves.game_of(city)
-  @tools.place_clamps(@saves.clamps_of(city))
-  @revision = @saves.revision_of(city)
-  @loss = loss_of(city)
+  @game = opening.game_of(storing.shelf, city)
+  @tools.place_clamps(opening.clamps_of(storing.shelf, city))
+  @revision = storing.shelf.revision_of(city)
+  @loss = opening.loss_of(storing.shelf, city)
   @hand = :empty
   @history = history_of(city)
   @just_raised = []

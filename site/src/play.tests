@@ -1,5 +1,6 @@
 import json
 import test_tabs { BrowserTab, css, open_blank_tab, wait }
+import ./game/saves { Saves }
 import ./helpers {
   caption, counts, ledger, load_save, open_studio, saves_in, start_stroke, stroke, strokes_saved,
 }

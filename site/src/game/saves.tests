@@ -1,7 +1,9 @@
 import ../geometry { point, polar }
-import ../helpers { solution_of }
+import ../helpers { shelf_from, shelf_with, solution_of }
 import ../plate/rim { Notch }
+import ./opening { clamps_of, game_of, is_finished, loss_of }
 import ./sand { Fate }
+import ./shelf { Shelf }
 import ./tools { Tools }
 
 fn played() -> Game {
@@ -14,26 +16,28 @@ fn played() -> Game {
   game
 }
 
+fn reopened(saved: SavedGame) -> Game { game_of(shelf_with(saved), saved.city) }
+
 test "a game comes back as it was saved, and leaves the other cities alone" {
   game = played()
   expect game.tally().spilled > 0 and game.tally().built > 0
   var saves = Saves {}
   saves.keep(SavedGame(Game(:aubade)), 0)
   saves.keep(SavedGame(game), 1)
-  back = json.decode<Saves>(json.encode(saves)).game_of(:aubade)
+  back = game_of(shelf_from(json.encode(saves)), :aubade)
   expect (back.tally(), back.raised, back.ticks, back.strokes)
     == (game.tally(), game.raised, 240, 2)
   for i, grain in game.grains.filter(grain => grain.fate == :loose) {
     expect (back.grains[i].at - grain.at).length() < 0.0002
   }
 
-  expect saves.game_of(:carillon) == Game(:carillon)
+  expect game_of(Shelf(saves), :carillon) == Game(:carillon)
 }
 
 test "a save from before there were revisions comes back, and can be played on from" {
   text = json.encode(Saves { games: [SavedGame { ..SavedGame(played()), revision: 7 }] })
   var saves = json.decode<Saves>(text.replace(`,"revision":7`, ""))
-  expect saves.game_of(:aubade).strokes == 2 and saves.revision_of(:aubade) == 0
+  expect game_of(Shelf(saves), :aubade).strokes == 2 and saves.revision_of(:aubade) == 0
   expect saves.keep(SavedGame(Game(:aubade)), 0)
 }
 
@@ -46,21 +50,21 @@ test "a save whose sand doesn't add up is refused" {
     else => saved.raised.push(:parliament)
   }
 
-  expect Saves { games: [saved] }.game_of(:aubade) == Game(:aubade)
+  expect reopened(saved) == Game(:aubade)
 }
 
 test "a save that lists a building twice is refused" {
   var saved = SavedGame(played())
   saved.raised.push(saved.raised[0])
-  expect Saves { games: [saved] }.game_of(:aubade) == Game(:aubade)
+  expect reopened(saved) == Game(:aubade)
 }
 
 test "a city is ticked as finished only if it would come back finished" {
   var saved = SavedGame(Game(:aubade))
   saved.raised = [:harbour, :rotunda, :colonnade, :observatory]
-  expect not Saves { games: [saved] }.is_finished(:aubade)
+  expect not is_finished(shelf_with(saved), :aubade)
   saved.loose.truncate(6000 - 2060)
-  expect City.all.filter(city => Saves { games: [saved] }.is_finished(city)) == [City.aubade]
+  expect City.all.filter(city => is_finished(shelf_with(saved), city)) == [City.aubade]
 }
 
 test "a save with a grain on the wrong side of the rim is refused" {
@@ -72,7 +76,7 @@ test "a save with a grain on the wrong side of the rim is refused" {
     else => saved.spilled[0] = (0, -9995)
   }
 
-  expect Saves { games: [saved] }.game_of(:aubade) == Game(:aubade)
+  expect reopened(saved) == Game(:aubade)
 }
 
 // Truncating carries many of these across the rim, which mustn't cost the player the city.
@@ -83,7 +87,7 @@ test "a game comes back though all its sand is within a hair of the rim" {
     places.map(at => Grain { at, fate: if sand.is_on_plate(at) { :loose } else { :spilled } })
   var game = Game.restored(:aubade, grains, [], 1, 1) else panic("it was refused")
   for _ in 0..3 {
-    game = Saves { games: [SavedGame(game)] }.game_of(:aubade)
+    game = reopened(SavedGame(game))
     expect game.strokes == 1 and game.tally() == sand.tally(grains)
     expect game.grains.all(grain => grain.at.length().is_near(1.0, 0.001))
   }
@@ -94,7 +98,7 @@ test "an older save comes back though its grains were stored across the rim" {
   var saved = SavedGame(game)
   saved.loose[0] = (7072, 7071)
   saved.spilled[0] = (7071, 7071)
-  expect Saves { games: [saved] }.game_of(:aubade).tally() == game.tally()
+  expect reopened(saved).tally() == game.tally()
 }
 
 test "a rotunda that's one grain short is still one grain short when it comes back" {
@@ -103,7 +107,7 @@ test "a rotunda that's one grain short is still one grain short when it comes ba
   grains.grow_by(5450, Grain { at: point(0.0, -0.4) })
   game = Game.restored(:aubade, grains, [], 1, 1) else panic("it was refused")
   expect game.progress()[1].lying == 549
-  expect Saves { games: [SavedGame(game)] }.game_of(:aubade).progress()[1].lying == 549
+  expect reopened(SavedGame(game)).progress()[1].lying == 549
 }
 
 type Move = stroke(Notch) | clamp(Notch) | unclamp | hold(List<Building>)
@@ -111,7 +115,7 @@ type Moves = List<Move> where 1 <= it.size <= 6
 type Opening = Int where 0 <= it <= 10
 
 fn expect_to_come_back(game: Game) {
-  back = Saves { games: [SavedGame(game)] }.game_of(game.city)
+  back = reopened(SavedGame(game))
   expect (back.tally(), back.raised, back.held, back.ticks, back.strokes)
     == (game.tally(), game.raised, game.held, game.ticks, game.strokes)
   expect back.progress().map(plot => plot.lying) == game.progress().map(plot => plot.lying)
@@ -165,23 +169,23 @@ test "any play keeps sand out of the buildings, and comes back" (
 
 test "a city that starts afresh doesn't get the clamps of its bad save" {
   var saved = SavedGame(Game(:aubade), clamps: [30, 33])
-  expect Saves { games: [saved] }.clamps_of(:aubade) == [30, 33]
+  expect clamps_of(shelf_with(saved), :aubade) == [30, 33]
   saved.loose.truncate(5999)
-  expect Saves { games: [saved] }.clamps_of(:aubade).is_empty()
+  expect clamps_of(shelf_with(saved), :aubade).is_empty()
 }
 
 test "a save from before there were holds opens with none" {
   text = json.encode(Saves { games: [SavedGame { ..SavedGame(played()), held: ["rotunda"] }] })
-  expect json.decode<Saves>(text).game_of(:aubade).held == [Building.rotunda]
-  older = json.decode<Saves>(text.replace(`,"held":["rotunda"]`, "")).game_of(:aubade)
+  expect game_of(shelf_from(text), :aubade).held == [Building.rotunda]
+  older = game_of(shelf_from(text.replace(`,"held":["rotunda"]`, "")), :aubade)
   expect older.held.is_empty() and older.strokes == 2
 }
 
 test "a saved hold is ignored if its building stands, or isn't in the city" {
   ignored = each("colonnade", "gate", "castle", "")
   saved = SavedGame { ..SavedGame(played()), held: [ignored, "harbour"] }
-  saves = json.decode<Saves>(json.encode(Saves { games: [saved] }))
-  expect saves.game_of(:aubade).held == [Building.harbour] and saves.loss_of(:aubade) is none
+  stored = shelf_from(json.encode(Saves { games: [saved] }))
+  expect game_of(stored, :aubade).held == [Building.harbour] and loss_of(stored, :aubade) is none
 }
 
 test "a building that has its sand stands when its save opens, unless it's held" {
@@ -193,7 +197,7 @@ test "a building that has its sand stands when its save opens, unless it's held"
     held: if is_held { ["rotunda"] } else { [] },
   }
 
-  saves = Saves { games: [saved] }
-  expect saves.game_of(:aubade).raised.has(:rotunda) == not is_held
-  expect saves.game_of(:aubade).strokes == 0 and saves.is_finished(:aubade) == not is_held
+  stored = shelf_with(saved)
+  expect game_of(stored, :aubade).raised.has(:rotunda) == not is_held
+  expect game_of(stored, :aubade).strokes == 0 and is_finished(stored, :aubade) == not is_held
 }

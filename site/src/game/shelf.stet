@@ -5,6 +5,8 @@ import ./saves { SavedGame, Saves }
 
 pub type Shelf {
   pub readonly stored: Saves,
+  // Whether the browser has text that can't be read, in place of those.
+  pub readonly is_unreadable: Bool = false,
   // The oldest is first. Each has the revision of the stored save that it carries on from.
   pub readonly waiting: List<SavedGame> = [],
   // A change of city that's waiting too.
@@ -15,14 +17,27 @@ pub type Shelf {
   // Nothing waits to replace a save that it was played without.
   claim every saved in @waiting { @stored.revision_of(saved.city) <= saved.revision }
 
-pub fn Shelf.new(take stored: Saves) -> Shelf { Shelf { stored } }
+pub fn Shelf.new(take stored: Saves, is_unreadable: Bool = false) -> Shelf {
+  Shelf { stored, is_unreadable }
+}
 
 pub fn Shelf.is_all_stored(self) -> Bool { @waiting.is_empty() and @chosen is none }
 
-// What a city opens from. The first save of each city is the one that counts.
-pub fn Shelf.saves(self) -> Saves {
-  Saves { ..@stored, games: @waiting + @with_steps + @stored.games }
+// The latest that this tab knows, whether or not it all fitted in the browser.
+pub fn Shelf.save_of(self, city: City) -> read SavedGame? {
+  if @waiting.first_where(saved => saved.city == city) is some(saved) { return saved }
+  if @with_steps.first_where(saved => saved.city == city) is some(saved) { return saved }
+  @stored.save_of(city)
 }
+
+pub fn Shelf.revision_of(self, city: City) -> u32 { @save_of(city)?.revision else 0 }
+
+// A change of city writes over text that can't be read, but the loss counts until a city is saved.
+pub fn Shelf.has_lost_its_text(self) -> Bool {
+  @is_unreadable or (@stored.was_unreadable and City.all.all(city => @save_of(city) is none))
+}
+
+pub fn Shelf.note_unreadable(edit self) { @is_unreadable = true }
 
 pub fn Shelf.choose(edit self, city: City) { @chosen = city }
 
@@ -56,6 +71,7 @@ pub fn Shelf.take_in(edit self, take stored: Saves) {
   // Another tab's change of city is later than the one that's waiting.
   if stored.city != @stored.city { @chosen = none }
   @stored = stored
+  @is_unreadable = false
 }
 
 // The ways to store what's waiting, with the best first. Every step is given up before any city is.
@@ -92,6 +108,7 @@ pub fn Shelf.stored_with(self, offer: [SavedGame]) -> Saves {
 
   var wanted = Saves { ..@stored, city: @chosen else @stored.city }
   for saved in offer { wanted.keep(saved, saved.revision) }
+  if @is_unreadable and wanted.games.is_empty() { wanted.was_unreadable = true }
   wanted
 }
 

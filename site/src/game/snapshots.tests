@@ -1,4 +1,7 @@
+import ../helpers { shelf_from, shelf_with }
+import ./opening { loss_of, step_of }
 import ./saves { SavedGame, Saves }
+import ./shelf { Shelf }
 
 // Some sand has spilled, the Colonnade stands and the Harbour is held.
 fn played() -> Snapshot {
@@ -13,27 +16,27 @@ fn played() -> Snapshot {
 }
 
 // A fresh Aubade with this JSON as its kept step, as it's read from the browser's storage.
-fn saves_with(step: Str) -> Saves {
+fn keeping(step: Str) -> Shelf {
   saved = SavedGame { ..SavedGame(Game(:aubade)), step: RawJson.read_json(step) }
   expect saved.step is not none
-  json.decode<Saves>(json.encode(Saves { games: [saved] }))
+  shelf_from(json.encode(Saves { games: [saved] }))
 }
 
 test "a kept step comes back with every grain just where it was, in its own city alone" {
   step = played()
   expect step.game.tally().spilled > 0 and step.game.tally().built > 0
-  stored = saves_with(step.written().text())
-  expect stored.step_of(:aubade) == step and stored.step_of(:cantilena) is none
+  stored = keeping(step.written().text())
+  expect step_of(stored, :aubade) == step and step_of(stored, :cantilena) is none
 }
 
 test "a save from before steps were kept has none" {
   text = json.encode(Saves { games: [SavedGame(played().game)] })
-  expect not text.contains("step") and json.decode<Saves>(text).step_of(:aubade) is none
+  expect not text.contains("step") and step_of(shelf_from(text), :aubade) is none
 }
 
 fn expect_to_be_dropped(step: Str) {
-  stored = saves_with(step)
-  expect stored.step_of(:aubade) is none and stored.loss_of(:aubade) is none
+  stored = keeping(step)
+  expect step_of(stored, :aubade) is none and loss_of(stored, :aubade) is none
 }
 
 test "a kept step that breaks a rule about sand is dropped" {
@@ -68,9 +71,10 @@ test "a kept step that can't be read is dropped" {
 }
 
 test "a city that starts afresh doesn't get the step of its bad save" {
-  var stored = saves_with(played().written().text())
-  stored.games[0].loose.truncate(5999)
-  expect stored.loss_of(:aubade) == :unusable and stored.step_of(:aubade) is none
+  var saved = keeping(played().written().text()).stored.games[0]
+  saved.loose.truncate(5999)
+  stored = shelf_with(saved)
+  expect loss_of(stored, :aubade) == :unusable and step_of(stored, :aubade) is none
 }
 
 test "a kept step goes without clamps that couldn't be set, and holds that mean nothing" {
@@ -81,13 +85,13 @@ test "a kept step goes without clamps that couldn't be set, and holds that mean 
     held: ["castle", "gate", "colonnade", "harbour"],
   }
 
-  expect saves_with(json.encode(saved)).step_of(:aubade) == Snapshot { ..played(), clamps: [] }
+  expect step_of(keeping(json.encode(saved)), :aubade) == Snapshot { ..played(), clamps: [] }
 }
 
 test "a building that has its sand in a kept step stands, unless it's held" {
   held: List<Text> = each([], ["rotunda"])
   grains = List.filled(6000, (0.0, 0.0, Fate.loose))
   saved = SavedSnapshot { ..played().saved(), grains, raised: [], held }
-  step = saves_with(json.encode(saved)).step_of(:aubade) else panic("it was dropped")
+  step = step_of(keeping(json.encode(saved)), :aubade) else panic("it was dropped")
   expect step.game.raised.has(:rotunda) == held.is_empty()
 }
