@@ -7,6 +7,7 @@ import ./game/cities { Building, City }
 import ./game/game { Bowing, Game }
 import ./game/opening
 import ./game/saves { SavedGame }
+import ./game/shelf { Draft }
 import ./game/snapshots { Snapshot }
 import ./game/tools { Tools, clamp_count }
 import ./geometry { Point }
@@ -39,7 +40,7 @@ var hand = Hand.empty
 var history = history_of(storing.shelf.stored.city)
 
 // The revision of the stored save that the game on the table carries on from.
-var revision = storing.shelf.revision_of(storing.shelf.stored.city)
+var played_from = storing.shelf.played_from(storing.shelf.stored.city)
 
 // Whether the latest change to the game was made in another tab.
 pub var has_caught_up = false
@@ -119,8 +120,8 @@ fn save() {
   at_rest.set_holds(@game.held)
   step = step_to_keep()
   saved = SavedGame { ..SavedGame(at_rest, clamps: clamps_at_rest()), step }
-  if storing.keep(saved, @revision) {
-    @revision = storing.shelf.revision_of(@game.city)
+  if storing.keep(Draft { saved, played_from: @played_from }) {
+    @played_from = storing.shelf.played_from(@game.city)
     @has_caught_up = false
     @loss = none
   } else {
@@ -143,12 +144,12 @@ fn change_clamps(change: fn(edit Tools)) {
 }
 
 fn hear_other_tab() {
-  storing.read_again()
+  storing.reconcile()
   catch_up()
 }
 
 fn catch_up() {
-  if storing.shelf.revision_of(@game.city) <= @revision { return }
+  if storing.shelf.played_from(@game.city) <= @played_from { return }
   restore(@game.city)
   @has_caught_up = true
 }
@@ -157,7 +158,7 @@ fn catch_up() {
 fn restore(city: City) {
   @game = opening.game_of(storing.shelf, city)
   @tools.place_clamps(opening.clamps_of(storing.shelf, city))
-  @revision = storing.shelf.revision_of(city)
+  @played_from = storing.shelf.played_from(city)
   @loss = opening.loss_of(storing.shelf, city)
   @hand = :empty
   @history = history_of(city)
@@ -262,11 +263,11 @@ pub fn let_go() {
 
 // In the middle of a stroke, this takes back that stroke.
 pub fn take_back() {
-  played_from = @revision
+  earlier_revision = @played_from
   interrupt()
 
   // If the stroke was dropped for another tab's work, the next step is one the player hasn't seen.
-  if @has_caught_up and @revision != played_from { return }
+  if @has_caught_up and @played_from != earlier_revision { return }
   var earlier = snapshot()
   if not @history.undo(edit earlier) { return }
   if earlier.game.city != @game.city { panic("the step is of a city that isn't on the table") }

@@ -1,5 +1,6 @@
 import json
 import test_tabs { BrowserTab, css, open_blank_tab, wait }
+import ./game/revisions { keep, revision_of }
 import ./game/saves { Saves }
 import ./helpers {
   caption, counts, ledger, load_save, open_studio, saves_in, start_stroke, stroke, strokes_saved,
@@ -149,7 +150,7 @@ fn build_elsewhere(tab: BrowserTab, is_heard: Bool) {
   built.shake(built.figure(6, []), 120)
   built.settle()
   var stored = saves_in(tab)
-  stored.keep(SavedGame(built), stored.revision_of(:aubade))
+  keep(edit stored, SavedGame(built), revision_of(stored, :aubade))
   tab.store(:local, "saves", json.encode(stored), is_heard: is_heard)
 }
 
@@ -228,7 +229,7 @@ test "a stroke and its Undo outlast another tab's change that brings no news of 
   stroke(tab, 6, 250ms)
   start_stroke(tab, 6)
   var stored = saves_in(tab)
-  stored.keep(SavedGame(Game(:carillon)), 0)
+  keep(edit stored, SavedGame(Game(:carillon)), 0)
   stored.city = :carillon
   tab.store(:local, "saves", each(some(json.encode(stored)), none))
   wait(2s)

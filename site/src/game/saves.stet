@@ -27,7 +27,8 @@ pub data SavedGame {
   spilled: List<Place>,
   ticks: u32,
   strokes: u32,
-  // How many times the city has been saved. Unlike the strokes, it goes up on Undo too.
+  // How many times the city has been saved. Unlike the strokes, it goes up on Undo too. It's 0
+  // until `revisions.keep` takes this save.
   revision: u32 = 0,
   clamps: List<Int> = [],
   held: List<Text> = [],
@@ -52,29 +53,6 @@ pub fn SavedGame.new(game: Game, clamps: [Notch] = []) -> SavedGame {
 
 pub fn Saves.save_of(self, city: City) -> read SavedGame? {
   @games.first_where(game => game.city == city)
-}
-
-pub fn Saves.revision_of(self, city: City) -> u32 { @save_of(city)?.revision else 0 }
-
-// `played_from` is the revision of the save that this game carries on from.
-pub fn Saves.keep(edit self, saved: SavedGame, played_from: u32) -> ignorable Bool {
-  // A save is never replaced by a game that was played without it. No other game is refused.
-  claim result == ((old self).revision_of(saved.city) <= played_from)
-  claim if result {
-    @save_of(saved.city) == SavedGame { ..saved, revision: played_from.saturating_add(1) }
-  } else {
-    identical(self, old self)
-  }
-
-  // No other city loses its own.
-  claim every city: City {
-    city == saved.city or @save_of(city) == (old self).save_of(city)
-  }
-
-  if @revision_of(saved.city) > played_from { return false }
-  @games.retain(other => other.city != saved.city)
-  @games.push(SavedGame { ..saved, revision: played_from.saturating_add(1) })
-  true
 }
 
 // Returns none unless the save accounts for every grain.

@@ -2,6 +2,7 @@ import ../geometry { point, polar }
 import ../helpers { shelf_from, shelf_with, solution_of }
 import ../plate/rim { Notch }
 import ./opening { clamps_of, game_of, is_finished, loss_of }
+import ./revisions { keep, revision_of }
 import ./sand { Fate }
 import ./shelf { Shelf }
 import ./tools { Tools }
@@ -22,8 +23,8 @@ test "a game comes back as it was saved, and leaves the other cities alone" {
   game = played()
   expect game.tally().spilled > 0 and game.tally().built > 0
   var saves = Saves {}
-  saves.keep(SavedGame(Game(:aubade)), 0)
-  saves.keep(SavedGame(game), 1)
+  keep(edit saves, SavedGame(Game(:aubade)), 0)
+  keep(edit saves, SavedGame(game), 1)
   back = game_of(shelf_from(json.encode(saves)), :aubade)
   expect (back.tally(), back.raised, back.ticks, back.strokes)
     == (game.tally(), game.raised, 240, 2)
@@ -37,8 +38,8 @@ test "a game comes back as it was saved, and leaves the other cities alone" {
 test "a save from before there were revisions comes back, and can be played on from" {
   text = json.encode(Saves { games: [SavedGame { ..SavedGame(played()), revision: 7 }] })
   var saves = json.decode<Saves>(text.replace(`,"revision":7`, ""))
-  expect game_of(Shelf(saves), :aubade).strokes == 2 and saves.revision_of(:aubade) == 0
-  expect saves.keep(SavedGame(Game(:aubade)), 0)
+  expect game_of(Shelf(saves), :aubade).strokes == 2 and revision_of(saves, :aubade) == 0
+  expect keep(edit saves, SavedGame(Game(:aubade)), 0)
 }
 
 test "a save whose sand doesn't add up is refused" {
