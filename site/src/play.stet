@@ -1,13 +1,12 @@
 // The game that's on the table, and what the player can do to it.
-import json { RawJson }
 import storage
 import extra/undo
 import widgets/dialog
 import ./game/cities { Building, City }
 import ./game/game { Bowing, Game }
-import ./game/opening
+import ./game/opening { Loss }
 import ./game/saves { SavedGame }
-import ./game/shelf { Draft }
+import ./game/shelf { Draft, Shelf }
 import ./game/snapshots { Snapshot }
 import ./game/tools { Tools, clamp_count }
 import ./geometry { Point }
@@ -34,19 +33,43 @@ type Hand =
 
 live other_tabs = storage.watch(storing.storage_key, on.outside_change: hear_other_tab())
 
-pub var game = opening.game_of(storing.shelf, storing.shelf.stored.city)
-pub var tools = Tools.with_clamps(opening.clamps_of(storing.shelf, storing.shelf.stored.city))
+type History = undo.History<Frozen<Snapshot>>
+
+// One spell at a city, from when it opens. Opening a city replaces all of this.
+data Sitting {
+  game: Game,
+  tools: Tools,
+  history: History,
+  // The revision of the stored save that the game carries on from.
+  played_from: u32,
+  // What the player has to be told of the city's save, until the next one replaces it.
+  loss: Loss?,
+  // Whether the latest change to the game was made in another tab.
+  has_caught_up: Bool,
+}
+
+// The bow stays where it is in `tools`, unless one of the city's clamps pushes it aside.
+fn Sitting.new(
+  shelf: Shelf,
+  city: City,
+  take tools: Tools,
+  has_caught_up: Bool = false,
+) -> Sitting {
+  tools.place_clamps(opening.clamps_of(shelf, city))
+  var history = History.new(max_steps: undo_steps)
+  if opening.step_of(shelf, city) is some(step) { history.record(Frozen.of(step)) }
+  Sitting {
+    game: opening.game_of(shelf, city),
+    tools,
+    history,
+    played_from: shelf.played_from(city),
+    loss: opening.loss_of(shelf, city),
+    has_caught_up,
+  }
+}
+
+var sitting = Sitting(storing.shelf, storing.shelf.stored.city, Tools())
 var hand = Hand.empty
-var history = history_of(storing.shelf.stored.city)
-
-// The revision of the stored save that the game on the table carries on from.
-var played_from = storing.shelf.played_from(storing.shelf.stored.city)
-
-// Whether the latest change to the game was made in another tab.
-pub var has_caught_up = false
-
-// What the player has to be told of the city's save, until the next one replaces it.
-pub var loss = opening.loss_of(storing.shelf, storing.shelf.stored.city)
 
 // The buildings that the latest stroke or release raised.
 pub var just_raised = List<Building>()
@@ -58,9 +81,14 @@ var path = List<Notch>()
 var ticks_owed = 0.0
 var last_tick: Int? = none
 
+pub live game = @sitting.game
+pub live tools = @sitting.tools
+pub live played_from = @sitting.played_from
+pub live loss = @sitting.loss
+pub live has_caught_up = @sitting.has_caught_up
 pub live is_bowing = @hand is :bowing(_, _)
 pub live is_carrying = @hand is :carrying(_, _, _)
-pub live can_undo = @history.can_undo()
+pub live can_undo = @sitting.history.can_undo()
 pub live is_finished = @game.is_finished()
 pub live is_all_held = not @is_finished and @game.unheld().is_empty()
 pub live spare = @game.spare()
@@ -88,12 +116,6 @@ tested claim @figure == figure_of(@game, @tools)
 
 fn figure_of(played: Game, tools: Tools) -> Figure { played.figure(tools.bow, tools.clamps) }
 
-fn history_of(city: City) -> undo.History<Snapshot> {
-  var opened = undo.History<Snapshot>.new(max_steps: undo_steps)
-  if opening.step_of(storing.shelf, city) is some(step) { opened.record(step) }
-  opened
-}
-
 pub fn accept_loss() {
   if @loss is not none { save() }
 }
@@ -103,44 +125,54 @@ fn clamps_at_rest() -> List<Notch> {
   if @hand is :carrying(_, before, _) { before.clamps } else { @tools.clamps }
 }
 
-fn snapshot() -> Snapshot { Snapshot { game: @game, clamps: clamps_at_rest() } }
-
-// The history only shows its next step by undoing it, so that's redone at once.
-fn step_to_keep() -> RawJson? {
-  var step = snapshot()
-  if not @history.undo(edit step) { return none }
-  written = step.written()
-  @history.redo(edit step)
-  written
+fn snapshot() -> Frozen<Snapshot> {
+  Frozen.of(Snapshot { game: @game, clamps: clamps_at_rest() })
 }
 
-fn save() {
+// What Undo would bring back. A history only shows that by undoing it, so this undoes a copy.
+fn next_step() -> Frozen<Snapshot>? {
+  var history = copy @sitting.history, step = snapshot()
+  if history.undo(edit step) { step } else { none }
+}
+
+fn pop_step() -> Frozen<Snapshot>? {
+  var step = snapshot()
+  if @sitting.history.undo(edit step) { step } else { none }
+}
+
+// Whether the game on the table goes on, or was dropped for another tab's newer save of its city.
+pub type Outcome = goes_on | dropped
+
+fn save() -> ignorable Outcome {
   // A stroke isn't saved until it ends, even if a clamp or a hold is changed during it.
   var at_rest = if @hand is :bowing(before, _) { copy before.game } else { copy @game }
   at_rest.set_holds(@game.held)
-  step = step_to_keep()
+  step = next_step().map(next => next.value.written())
   saved = SavedGame { ..SavedGame(at_rest, clamps: clamps_at_rest()), step }
-  if storing.keep(Draft { saved, played_from: @played_from }) {
-    @played_from = storing.shelf.played_from(@game.city)
-    @has_caught_up = false
-    @loss = none
-  } else {
+  if not storing.keep(Draft { saved, played_from: @played_from }) {
     catch_up()
+    return :dropped
   }
+
+  note_saved()
+  :goes_on
+}
+
+fn note_saved() {
+  @sitting.played_from = storing.shelf.played_from(@game.city)
+  @sitting.loss = none
+  @sitting.has_caught_up = false
 }
 
 fn has_clamps_at(notches: [Notch]) -> Bool { @tools.clamps.sorted() == notches.sorted() }
 
-// Any save costs another tab its own steps, so there's none for clamps that are where they were.
-fn save_if_moved(earlier: [Notch]) {
-  if not has_clamps_at(earlier) { save() }
-}
-
 fn change_clamps(change: fn(edit Tools)) {
   if @is_carrying { return }
   earlier = copy @tools.clamps
-  change(edit @tools)
-  save_if_moved(earlier)
+  change(edit @sitting.tools)
+
+  // Any save costs another tab its own steps, so there's none for clamps that are where they were.
+  if not has_clamps_at(earlier) { save() }
 }
 
 fn hear_other_tab() {
@@ -149,40 +181,52 @@ fn hear_other_tab() {
 }
 
 fn catch_up() {
-  if storing.shelf.played_from(@game.city) <= @played_from { return }
-  restore(@game.city)
-  @has_caught_up = true
-}
-
-// A stroke that's under way is dropped, along with all else that came of the game on the table.
-fn restore(city: City) {
-  @game = opening.game_of(storing.shelf, city)
-  @tools.place_clamps(opening.clamps_of(storing.shelf, city))
-  @played_from = storing.shelf.played_from(city)
-  @loss = opening.loss_of(storing.shelf, city)
-  @hand = :empty
-  @history = history_of(city)
-  @just_raised = []
-  @has_caught_up = false
-  hints.forget()
-  start_again.stop()
+  city = @game.city
+  if storing.shelf.played_from(city) > @played_from { open(city, has_caught_up: true) }
 }
 
 pub fn visit(city: City) {
   if city == @game.city { return }
   interrupt()
   storing.choose(city)
-  @tools = Tools()
+  tidy_table()
+  open(city)
+}
+
+// Start again's question was about the game that this replaces, so that's withdrawn.
+fn open(city: City, has_caught_up: Bool = false) {
+  @sitting = Sitting(storing.shelf, city, @tools, has_caught_up: has_caught_up)
+  forget_last_game()
+  start_again.stop()
+}
+
+// This is for Undo and Start again, which stay within the sitting, and so keep its history.
+fn lay_out(snapshot: Snapshot) {
+  @sitting.game = snapshot.game
+  @sitting.tools.place_clamps(snapshot.clamps)
+  forget_last_game()
+}
+
+// Whatever replaces the game, all that came of it goes too, even a stroke that's under way.
+fn forget_last_game() {
+  @hand = :empty
+  @just_raised = []
+  hints.forget()
+}
+
+// A change of city and Start again put the tools back, and end all trying. Undo and following
+// another tab don't, since the player is still at the same work.
+fn tidy_table() {
+  @sitting.tools = Tools()
   trials.end_all()
-  restore(city)
 }
 
 pub fn move_bow(notch: Notch) {
-  if not @is_carrying { @tools.move_bow(notch) }
+  if not @is_carrying { @sitting.tools.move_bow(notch) }
 }
 
 pub fn step_bow(notches: Int) {
-  if not @is_carrying { @tools.step_bow(notches) }
+  if not @is_carrying { @sitting.tools.step_bow(notches) }
 }
 
 pub fn clamp_at_bow() {
@@ -197,12 +241,12 @@ pub fn remove_clamps() {
 
 // At a handover, the player's own clamps are in no stroke's step of Undo, so they get their own.
 pub fn place_clamps(notches: [Notch], is_handover: Bool) {
-  if is_handover and not has_clamps_at(notches) { @history.record(snapshot()) }
+  if is_handover and not has_clamps_at(notches) { @sitting.history.record(snapshot()) }
   change_clamps(it => it.place_clamps(notches))
 }
 
 pub fn hold(building: Building) {
-  @game.set_holds(@game.held + [building])
+  @sitting.game.set_holds(@game.held + [building])
   save()
 
   // This comes last, so that the architect's stroke can't raise the building as it's cut short.
@@ -212,16 +256,16 @@ pub fn hold(building: Building) {
 pub fn release_hold(building: Building) {
   hints.forget()
   before = snapshot()
-  @game.set_holds(@game.held.filter(other => other != building))
+  @sitting.game.set_holds(@game.held.filter(other => other != building))
   if not @is_bowing { raise_released(before) }
   save()
 }
 
 // If anything rises, that's a step of Undo, which goes back to `before`.
-fn raise_released(take before: Snapshot) -> ignorable Bool {
-  risen = @game.raise_ready()
+fn raise_released(take before: Frozen<Snapshot>) -> ignorable Bool {
+  risen = @sitting.game.raise_ready()
   if risen.is_empty() { return false }
-  @history.record(before)
+  @sitting.history.record(before)
   @just_raised = risen
   true
 }
@@ -229,7 +273,7 @@ fn raise_released(take before: Snapshot) -> ignorable Bool {
 // With `for_ticks`, the bow lifts by itself after exactly that long.
 pub fn lower_bow(bower: Bower, for_ticks: Size? = none) {
   if @hand is not :empty or @game.is_finished() { return }
-  @hand = :bowing(Frozen.of(snapshot()), bower)
+  @hand = :bowing(snapshot(), bower)
   @path = []
   @ticks_owed = 0.0
   @last_tick = for_ticks.map(ticks => @game.ticks + ticks)
@@ -245,36 +289,33 @@ pub fn let_go_by(who: Bower) {
 }
 
 // Lifts the bow, or puts down the clamp that's being carried.
-pub fn let_go() {
-  match replace(edit @hand, :empty) {
-    :empty => {}
-    :bowing(before, _) => if before.game.ticks != @game.ticks {
-      @history.record(before.value)
-      @just_raised = @game.settle()
-      hints.stroke_ended(@path, not @just_raised.is_empty())
-      save()
-    } else {
-      // That was too quick to be a stroke, but a building may have been released during it.
-      if raise_released(before.value) { save() }
-    }
-    :carrying(_, before, _) => save_if_moved(before.clamps)
+pub fn let_go() -> ignorable Outcome {
+  has_changed = match replace(edit @hand, :empty) {
+    :empty => false
+    :bowing(before, _) => lift_bow(before)
+    :carrying(_, before, _) => not has_clamps_at(before.clamps)
   }
+
+  if has_changed { save() } else { :goes_on }
+}
+
+// Returns whether there's anything to save.
+fn lift_bow(before: Frozen<Snapshot>) -> Bool {
+  // This was too quick to be a stroke, but a building may have been released during it.
+  if before.game.ticks == @game.ticks { return raise_released(before) }
+  @sitting.history.record(before)
+  @just_raised = @sitting.game.settle()
+  hints.stroke_ended(@path, not @just_raised.is_empty())
+  true
 }
 
 // In the middle of a stroke, this takes back that stroke.
 pub fn take_back() {
-  earlier_revision = @played_from
-  interrupt()
-
   // If the stroke was dropped for another tab's work, the next step is one the player hasn't seen.
-  if @has_caught_up and @played_from != earlier_revision { return }
-  var earlier = snapshot()
-  if not @history.undo(edit earlier) { return }
-  if earlier.game.city != @game.city { panic("the step is of a city that isn't on the table") }
-  @tools.place_clamps(earlier.clamps)
-  @game = earlier.game
-  @just_raised = []
-  hints.forget()
+  if interrupt() == :dropped { return }
+  step = pop_step() else return
+  if step.game.city != @game.city { panic("the step is of a city that isn't on the table") }
+  lay_out(step.value)
   save()
 }
 
@@ -298,20 +339,18 @@ pub action start_again() {
 // `agreed` is the city as it stood when the player chose to clear it.
 fn clear_plate(agreed: Game) {
   if agreed != @game { panic("the city has changed since the player was asked") }
-  @history.record(snapshot())
-  @game = Game(@game.city)
-  @tools = Tools()
-  @just_raised = []
-  trials.end_all()
-  hints.forget()
+  @sitting.history.record(snapshot())
+  tidy_table()
+  lay_out(Snapshot { game: Game(agreed.city), clamps: [] })
   save()
 }
 
 // A stroke that's cut short still counts, but a clamp goes back to where it came from.
-pub fn interrupt() {
+pub fn interrupt() -> ignorable Outcome {
+  if @hand is :carrying(_, before, _) { @sitting.tools = before }
+  outcome = let_go()
   hints.stand_back()
-  if @hand is :carrying(_, before, _) { @tools = before }
-  let_go()
+  outcome
 }
 
 // `from` is the clamp's notch, or none for one that's lying on the table.
@@ -325,8 +364,8 @@ pub fn pick_up_clamp(at: Point, from: Notch?) {
 
 pub fn carry_clamp(to: Point) {
   :carrying(_, before, without) = @hand else return
-  @tools = without
-  if grips_rim(to) { @tools.set_clamp(rim.notch_toward(to)) }
+  @sitting.tools = without
+  if grips_rim(to) { @sitting.tools.set_clamp(rim.notch_toward(to)) }
   @hand = :carrying(to, before, without)
 }
 
@@ -348,7 +387,7 @@ pub fn pass_time(seconds: F64) {
   most = if @last_tick is some(last) { last - @game.ticks } else { ticks_per_second }
   ticks = @ticks_owed.round().to_int_clamped(0, most)
   @ticks_owed -= F64(ticks)
-  @game.bow(@tools, @bowing, ticks)
+  @sitting.game.bow(@tools, @bowing, ticks)
   @path.grow_by(ticks, @tools.bow)
   if @last_tick == @game.ticks { let_go() }
 }

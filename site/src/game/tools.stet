@@ -22,12 +22,6 @@ pub fn can_be_set(clamps: [Notch]) -> Bool {
 
 pub fn Tools.new() -> Tools { Tools { bow: Note.halo.middle(), clamps: [] } }
 
-pub fn Tools.with_clamps(notches: [Notch]) -> Tools {
-  var tools = Tools()
-  tools.place_clamps(notches)
-  tools
-}
-
 const nearby = [0, 1, -1, 2, -2, 3, -3, 4, -4, 5, -5]
 
 pub fn clear_notch_near(wanted: Notch, taken: [Notch]) -> Notch? {
