@@ -6,10 +6,13 @@ import ./game/architect
 import ./game/game { Game }
 import ./game/opening
 import ./game/sand
+import ./holds
 import ./keys
 import ./panel
 import ./play
+import ./saving
 import ./stage { Stage }
+import ./start_again
 
 // Nothing shakes the sand without going through Game.bow, which keeps it to the game's own figure.
 // The architect only rehearses, on a copy.
@@ -17,12 +20,14 @@ claim never uses sand.shake except [Game.bow, architect.advise]
 
 // No plate is cleared of a building without a yes, and nothing else pours fresh sand, apart from
 // opening a city.
-claim before play.clear_plate(cleared) { cleared.raised.is_empty() or dialog.confirm returned true }
+claim before start_again.clear_plate(cleared) {
+  cleared.raised.is_empty() or dialog.confirm returned true
+}
 
-claim never uses Game.new except [play.clear_plate, opening.game_of]
+claim never uses Game.new except [start_again.clear_plate, opening.game_of]
 
 // Only the player changes a hold. Saving just copies the holds to the sand from before a stroke.
-claim never uses Game.set_holds except [play.hold, play.release_hold, play.save]
+claim never uses Game.set_holds except [holds.hold, holds.release, saving.save]
 
 view Page() {
   <main

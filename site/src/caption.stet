@@ -2,6 +2,7 @@
 import ./finale
 import ./game/architect { Advice }
 import ./game/cities { Building }
+import ./hand
 import ./hints
 import ./plate/rim
 import ./play
@@ -17,7 +18,7 @@ live words = if play.spare < 0 {
   "Too much sand has spilled to finish this city. {way_back()}"
 } else if hints.play_on.running and not play.is_finished {
   "The architect has the bow. Press the rim to take it back."
-} else if play.is_bowing {
+} else if hand.is_bowing {
   while_bowing()
 } else {
   between_strokes()
@@ -27,7 +28,7 @@ live words = if play.spare < 0 {
 tested claim play.can_undo or not @words.lower_ascii().contains("undo")
 
 fn way_back() -> Str {
-  if play.is_bowing { return "Lift the bow." }
+  if hand.is_bowing { return "Lift the bow." }
   if play.can_undo { "Undo, or start again." } else { "Start again." }
 }
 
@@ -43,7 +44,7 @@ fn while_bowing() -> Text {
 fn between_strokes() -> Text {
   if finale.passing is some(building) { return story_of(building) }
   if play.is_finished { return "{play.game.city.title} is finished." }
-  if play.is_carrying {
+  if hand.is_carrying {
     return "Set the clamp on the rim, and a still line will run to it."
   }
 

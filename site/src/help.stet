@@ -1,15 +1,15 @@
 import icons { Icon }
 import widgets/dialog
 import widgets/shortcuts
+import ./hand
 import ./keys
-import ./play
 
 pub view HelpButton() {
   var is_open = false
 
   fn open() {
     // The dialog would keep the page from hearing that Space was let go.
-    play.interrupt()
+    hand.interrupt()
     @is_open = true
   }
 

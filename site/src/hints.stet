@@ -1,8 +1,10 @@
 // The architect's help: a few strokes marked on the rim, or the whole city played for you.
 import worker
 import ./game/architect { Advice }
+import ./hand
 import ./plate/rim { Notch }
 import ./play
+import ./saving
 
 // The most for one press of Play for me. Undo goes further back, to the plate that was handed over.
 pub const strokes_per_press = 30
@@ -31,7 +33,7 @@ pub action play_on() {
   skip if running
 
   ask.stop()
-  play.let_go()
+  hand.let_go()
   @strokes_at_handover = play.game.strokes
 
   // Strokes made by hand leave the sand a little off from what was rehearsed.
@@ -39,10 +41,10 @@ pub action play_on() {
   loop {
     if @advice is none { await think() }
     notch = @advice?.notches.first() else return
-    play.move_bow(notch)
+    hand.move_bow(notch)
     await sleep(700ms)
-    play.lower_bow(:architect, for_ticks: architect.stroke_ticks)
-    await until not play.is_bowing
+    hand.lower_bow(:architect, for_ticks: architect.stroke_ticks)
+    await until not hand.is_bowing
     if @strokes_played == strokes_per_press and not play.is_finished {
       return halt_for(if play.is_all_held { :all_held } else { :resting })
     }
@@ -55,8 +57,8 @@ fn halt_for(reason: Halt) { (@advice, @halt) = (none, reason) }
 
 // Rehearsing can take a second, so it's done off the page's own thread where that's possible.
 fn think() {
-  play.let_go()
-  play.accept_loss()
+  hand.let_go()
+  saving.accept_loss()
   if play.is_all_held { return halt_for(:all_held) }
   @halt = none
   (game, clamps) = (copy play.game, copy play.tools.clamps)
@@ -64,7 +66,7 @@ fn think() {
   @advice = answer else architect.advise(game, clamps)
   is_handover = play_on.running and @strokes_played == 0
   if @advice is some(advice) {
-    play.place_clamps(advice.clamps, is_handover)
+    hand.place_clamps(advice.clamps, is_handover)
   } else {
     halt_for(:stumped)
   }
@@ -72,7 +74,7 @@ fn think() {
 
 // Call this when the player takes a hand, since what's being worked out would be out of date.
 pub fn stand_back() {
-  if play_on.running { play.let_go() }
+  if play_on.running { hand.let_go() }
   ask.stop()
   play_on.stop()
 }

@@ -1,9 +1,10 @@
 // What the keyboard does.
 import widgets/shortcuts { Command }
 import ./focus
+import ./hand
 import ./hints
 import ./plate/rim { notches_per_note }
-import ./play
+import ./undoing
 import ./viewpoint
 
 pub type Action = step(notches: Int) | clamp | unclamp | undo | hint | turn_view
@@ -33,7 +34,7 @@ pub fn press(event: KeyEvent) {
     event.prevent_default()
     if event.repeat { return }
     hints.stand_back()
-    play.lower_bow(:key)
+    hand.lower_bow(:key)
   } else if @listener.press(event, commands) is some(action) {
     if event.repeat and action is not :step(_) { return }
     run(action)
@@ -45,7 +46,7 @@ pub fn let_go(event: KeyEvent) {
   if event.key != " " { return }
   if @is_space_for_bow { event.prevent_default() }
   @is_space_for_bow = false
-  play.let_go_by(:key)
+  hand.let_go_by(:key)
 }
 
 // A key that's let go in another window is never reported.
@@ -60,11 +61,11 @@ fn run(action: Action) {
   match action {
     :step(notches) => {
       hints.stand_back()
-      play.step_bow(notches)
+      hand.step_bow(notches)
     }
-    :clamp => play.clamp_at_bow()
-    :unclamp => play.remove_clamps()
-    :undo => play.take_back()
+    :clamp => hand.clamp_at_bow()
+    :unclamp => hand.remove_clamps()
+    :undo => undoing.take_back()
     :hint => hints.ask()
     :turn_view => viewpoint.turn_view()
   }

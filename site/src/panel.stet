@@ -4,8 +4,11 @@ import ./game/cities { City }
 import ./game/game { Progress }
 import ./help { HelpButton }
 import ./hints
+import ./holds
 import ./play
+import ./start_again
 import ./trials
+import ./undoing
 import ./viewpoint
 import ./voice
 
@@ -46,10 +49,10 @@ pub view Controls() {
     >
       <Icon name={icons.music}/>"Play for me"
     </button>
-    <button disabled={not play.can_undo} on.click={play.take_back()}>
+    <button disabled={not play.can_undo} on.click={undoing.take_back()}>
       <Icon name={icons.undo_2}/>"Undo"
     </button>
-    <button disabled={play.game.ticks == 0} on.click={play.start_again()}>
+    <button disabled={play.game.ticks == 0} on.click={start_again.ask()}>
       <Icon name={icons.rotate_ccw}/>"Start again"
     </button>
     <button aria-pressed={viewpoint.is_overhead} on.click={viewpoint.turn_view()}>
@@ -93,7 +96,7 @@ view Plot(plot: Progress) {
           class="hold"
           aria-label="Hold the {building.title}"
           aria-pressed={plot.is_held}
-          on.click={if plot.is_held { play.release_hold(building) } else { play.hold(building) }}
+          on.click={if plot.is_held { holds.release(building) } else { holds.hold(building) }}
         >
           "Hold"
         </button>

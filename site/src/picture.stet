@@ -5,6 +5,7 @@ import ./game/cities { City }
 import ./game/tools
 import ./geometry { Point, mix }
 import ./growing { growth_of }
+import ./hand
 import ./hints
 import ./plate/figure { Figure }
 import ./plate/rim { Note }
@@ -44,7 +45,7 @@ fn dial_figure(note: Note, load: Load) -> Figure {
 
 pub fn pass_time(seconds: F64) {
   @clock += seconds
-  @ringing = mix(@ringing, if play.is_bowing { 1.0 } else { 0.0 }, min(seconds * 10.0, 1.0))
+  @ringing = mix(@ringing, if hand.is_bowing { 1.0 } else { 0.0 }, min(seconds * 10.0, 1.0))
 }
 
 // All that the ground depends on. It's only drawn again when this changes.
@@ -113,7 +114,7 @@ fn draw_work(painter: Painter, models: HTMLCanvasElement) {
 fn clamp_places() -> List<Point> {
   var places = play.tools.clamps.map(notch => rim.place_of(notch))
   places.extend(pointer.spare_clamps)
-  if play.clamp_in_air is some(at) { places.push(at) }
+  if hand.clamp_in_air is some(at) { places.push(at) }
   places
 }
 

@@ -1,7 +1,7 @@
 import json
 import test_tabs { BrowserTab, css, open_blank_tab, wait }
 import ./game/revisions { keep, revision_of }
-import ./game/saves { Saves }
+import ./game/saves { SavedGame, Saves }
 import ./helpers {
   caption, counts, ledger, load_save, open_studio, saves_in, start_stroke, stroke, strokes_saved,
 }

@@ -1,5 +1,6 @@
 // What a mouse or a finger does on the table.
 import ./geometry { Point, point }
+import ./hand
 import ./hints
 import ./plate/rim { Notch }
 import ./play
@@ -26,7 +27,7 @@ var pressed_id: Int? = none
 // Which resting place is used while only one clamp is on the table.
 var lone_place = 0
 
-pub live spare_clamps: List<Point> = match play.clamps_on_table {
+pub live spare_clamps: List<Point> = match hand.clamps_on_table {
   0 => []
   1 => [clamps.resting_places[@lone_place]]
   else => clamps.resting_places[..]
@@ -64,14 +65,14 @@ pub fn press(event: PointerEvent) {
   at = place_of(event) else return
   hints.stand_back()
   move(event)
-  if play.is_bowing { return }
+  if hand.is_bowing { return }
   match @target {
     :nothing => return
-    :bow => play.lower_bow(:pointer)
-    :clamp(notch) => play.pick_up_clamp(at, notch)
+    :bow => hand.lower_bow(:pointer)
+    :clamp(notch) => hand.pick_up_clamp(at, notch)
     :spare_clamp(place) => {
       @lone_place = if place == clamps.resting_places[0] { 1 } else { 0 }
-      play.pick_up_clamp(at, none)
+      hand.pick_up_clamp(at, none)
     }
   }
 
@@ -85,15 +86,15 @@ pub fn move(event: PointerEvent) {
   if @pressed_id is none { @target = target_at(at) }
   match @target {
     :nothing => {}
-    :bow => play.move_bow(rim.notch_toward(at))
-    :clamp(_) | :spare_clamp(_) => play.carry_clamp(at)
+    :bow => hand.move_bow(rim.notch_toward(at))
+    :clamp(_) | :spare_clamp(_) => hand.carry_clamp(at)
   }
 }
 
 pub fn let_go(event: PointerEvent) {
   if @pressed_id != event.id { return }
   @pressed_id = none
-  play.let_go_by(:pointer)
+  hand.let_go_by(:pointer)
 }
 
 pub fn cancel(event: PointerEvent) {
@@ -102,7 +103,7 @@ pub fn cancel(event: PointerEvent) {
 
 fn interrupt() {
   @pressed_id = none
-  play.interrupt()
+  hand.interrupt()
 }
 
 // A button or a key that's let go in another window is never reported.

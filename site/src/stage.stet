@@ -3,6 +3,7 @@ import browser
 import ./finale
 import ./geometry { Point, point }
 import ./growing
+import ./hand
 import ./picture
 import ./play
 import ./pointer
@@ -59,7 +60,7 @@ fn animate(canvas: HTMLCanvasElement) {
 }
 
 fn pass_time(seconds: F64) {
-  play.pass_time(seconds)
+  hand.pass_time(seconds)
   finale.pass_time(seconds)
   growing.pass_time(seconds)
   viewpoint.pass_time(seconds)

@@ -1,6 +1,7 @@
 // The plate's voice, and the chime for a building that rises.
 import browser
 import storage
+import ./hand
 import ./plate/vibration
 import ./play
 
@@ -43,9 +44,9 @@ fn find_voice() {
 }
 
 task sing {
-  restart on play.is_bowing, @hertz, @is_on
+  restart on hand.is_bowing, @hertz, @is_on
 
-  is_heard = play.is_bowing and @is_on
+  is_heard = hand.is_bowing and @is_on
   if is_heard { find_voice() }
   singer = @voice else return
   now = singer.context.current_time
