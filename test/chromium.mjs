@@ -67,6 +67,8 @@ async function openPage(sendToBrowser, url) {
   const { targetId } = await sendToBrowser("Target.createTarget", { url: "about:blank" });
   const { sessionId } = await sendToBrowser("Target.attachToTarget", { targetId, flatten: true });
   const send = (method, params) => sendToBrowser(method, params, sessionId);
+
+  // A small window is quicker to draw.
   await send("Emulation.setDeviceMetricsOverride", {
     width: 700, height: 500, deviceScaleFactor: 1, mobile: false,
   });

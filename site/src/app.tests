@@ -3,7 +3,8 @@ import ./game/cities { City }
 import ./game/game { Game }
 import ./geometry { lifted, point, polar }
 import ./helpers {
-  color_at, counts, ledger, open_studio, pixel_of, plate, point_to, start_stroke, stroke,
+  color_at, counts, counts_of, finish, ledger, lying, open_small_studio, open_studio, pixel_of,
+  plate, point_to, poured, start_stroke, stroke,
 }
 import ./plate/rim { Note }
 
@@ -47,14 +48,13 @@ test "the page counts the grains that are really on a footprint, and really over
 
 test "the sand lies still unless the bow is pressed to the rim" {
   tab = open_studio()
-  poured = counts(tab)
   point_to(tab, rim.place_of(Note.wheel.middle()))
   wait(1s)
   point_to(tab, point(0.2, 0.0))
   tab.pointer_down()
   wait(1s)
   expect tab.name_of(plate()) == "The plate, with the bow on the Wheel and 0 clamps set"
-  expect counts(tab) == poured
+  expect lying(tab) == poured
 }
 
 test "a stroke ends when the tab is left" {
@@ -95,7 +95,7 @@ test "a building rises in white card, on its own footprint" {
 test "Aubade can be finished by hand" {
   set_time_limit(3m)
   tab = open_studio()
-  helpers.finish(tab, :aubade)
+  finish(tab, :aubade)
   expect counts(tab) == ["raised", "raised", "raised", "raised"]
   expect ledger(tab) == ["3,797", "2,060", "143"]
 }
@@ -106,7 +106,7 @@ test "the two larger cities can be finished by hand too" {
   (city, built) = each((City.cantilena, "2,590"), (City.carillon, "3,960"))
   tab = open_studio()
   tab.click(city.title)
-  helpers.finish(tab, city)
+  finish(tab, city)
   tab.reload()
   expect counts(tab) == List<Text>.filled(city.sites().size, "raised") and ledger(tab)[1] == built
   expect tab.is_visible("{city.title} ✓")
@@ -114,15 +114,14 @@ test "the two larger cities can be finished by hand too" {
 
 test "a second's bowing moves the sand alike when frames don't line up with ticks" {
   set_time_limit(3m)
-  tab = open_studio()
-  tab.resize(360, 640)
+  tab = open_small_studio(window: :upright)
   tab.set_frame_rate(each(25, 100))
   wait(1s)
   stroke(tab, 40, 1s)
 
   var game = Game(:aubade)
   game.shake(game.figure(40, []), 60)
-  expect counts(tab) == game.progress().map(plot => "{plot.lying} of {plot.site.building.grains}")
+  expect counts(tab) == counts_of(game)
 }
 
 test "on a phone, the whole table is in view and can be bowed" {
@@ -137,7 +136,6 @@ test "on a phone, the whole table is in view and can be bowed" {
 
 test "nothing that someone clicks or types breaks the page" {
   set_time_limit(5m)
-  tab = open_studio()
-  tab.resize(700, 500)
+  tab = open_small_studio()
   tab.run_random_steps(30)
 }

@@ -4,7 +4,8 @@ import ./game/cities { City }
 import ./game/game { Game }
 import ./game/saves { SavedGame, Saves }
 import ./helpers {
-  caption, drag, held, ledger, open_studio, saves_in, stroke, toggle_hold, toggle_try,
+  caption, drag, held, ledger, open_small_studio, open_studio, saves_in, stroke, toggle_hold,
+  toggle_try,
 }
 import ./plate/rim
 import ./scene/clamps { resting_places }
@@ -91,8 +92,7 @@ test "the words stay until the player bows, moves a clamp or asks, and then go f
   set_time_limit(10m)
   (words, reply) = (each(unusable, unreadable), each(Reply.all))
   text = json.encode(Saves { games: [grain_short(:aubade)] })
-  tab = open_studio()
-  tab.resize(700, 500)
+  tab = open_small_studio()
   tab.store(:local, "saves", if words == unusable { text } else { text.first_bytes(40) })
   tab.reload()
   for key in ["right", "x", "ctrl+z", "v", "v"] { tab.press(key) }

@@ -1,6 +1,9 @@
 import test_tabs { BrowserTab, wait }
 import ./geometry { point }
-import ./helpers { counts, drag, has_clamps, is_clamp_drawn, ledger, open_studio, point_to, stroke }
+import ./helpers {
+  caption, counts, drag, has_clamps, is_clamp_drawn, ledger, load_save, lying, open_small_studio,
+  open_studio, point_to, poured, saves_in, start_stroke, stranded, stroke, strokes_saved,
+}
 import ./plate/rim { Notch }
 import ./scene/clamps { resting_places }
 
@@ -55,15 +58,14 @@ type Step = stroke | stroke_that_clamps | stroke_that_unclamps | start_again
 test "Undo brings back the clamps from before any step, whatever became of them since" {
   set_time_limit(5m)
   (step, before) = (each(Step.all), each(List<Notch>(), [25, 100]))
-  tab = open_studio()
-  tab.resize(700, 500)
+  tab = open_small_studio()
   stroke(tab, 40, 250ms)
   set_clamps(tab, before)
-  lying = counts(tab)
+  earlier = counts(tab)
   if step == :start_again {
     tab.click("Start again")
   } else {
-    helpers.start_stroke(tab, 70)
+    start_stroke(tab, 70)
     wait(250ms)
     if step == :stroke_that_clamps { tab.press("c") }
     if step == :stroke_that_unclamps { tab.press("x") }
@@ -72,7 +74,7 @@ test "Undo brings back the clamps from before any step, whatever became of them 
 
   for key in ["x", "c", "ctrl+z"] { tab.press(key) }
   expect_clamps(tab, before)
-  expect counts(tab) == lying
+  expect counts(tab) == earlier
 
   // No move of a clamp was a step, so just the first stroke is left.
   tab.click("Undo")
@@ -111,8 +113,7 @@ fn make(tab: BrowserTab, change: Change) {
 test "however the clamps were changed, a reload finds them so" {
   set_time_limit(5m)
   change = each(Change.all)
-  tab = open_studio()
-  tab.resize(700, 500)
+  tab = open_small_studio()
   stroke(tab, 6, 250ms)
   set_clamps(tab, [25])
   make(tab, change)
@@ -123,7 +124,7 @@ test "however the clamps were changed, a reload finds them so" {
 test "a clamp that the architect sets is kept too" {
   set_time_limit(2m)
   tab = open_studio()
-  helpers.load_save(tab, helpers.stranded())
+  load_save(tab, stranded())
   button = each("Hint", "Play for me")
   tab.click(button)
   wait(500ms)
@@ -160,7 +161,7 @@ test "C and X do nothing while a clamp is carried, and nor does C once both are 
   point_to(tab, resting_places[0])
   tab.pointer_down()
   point_to(tab, rim.place_of(30))
-  expect helpers.caption(tab) == "Set the clamp on the rim, and a still line will run to it."
+  expect caption(tab) == "Set the clamp on the rim, and a still line will run to it."
   for key in ["x", "c"] { tab.press(key) }
   tab.pointer_up()
   expect_clamps(tab, [30])
@@ -170,13 +171,12 @@ test "C and X do nothing while a clamp is carried, and nor does C once both are 
   point_to(tab, rim.place_of(60))
   tab.press("c")
   expect_clamps(tab, [30, 90])
-  expect helpers.saves_in(tab).games[0].clamps == [30, 90] and tab.stored(:local, "saves") == saved
+  expect saves_in(tab).games[0].clamps == [30, 90] and tab.stored(:local, "saves") == saved
 }
 
 test "a tab that follows another gets its clamps, but not a stroke that's under way" {
   set_time_limit(2m)
   (leader, follower) = (open_studio(), open_studio())
-  poured = counts(follower)
   set_clamps(leader, [25])
   expect_clamps(follower, [25])
   leader.key_down("space")
@@ -185,10 +185,10 @@ test "a tab that follows another gets its clamps, but not a stroke that's under 
   // This goes just where the follower's bow is.
   leader.press("c")
   expect_clamps(follower, [25, 6])
-  expect counts(follower) == poured
+  expect lying(follower) == poured
   leader.key_up("space")
   wait(250ms)
-  expect counts(follower) == counts(leader) and counts(leader) != poured
+  expect counts(follower) == counts(leader) and lying(leader) != poured
 }
 
 test "a save with no clamps, or with some that couldn't be set, opens without them" {
@@ -202,16 +202,15 @@ test "a save with no clamps, or with some that couldn't be set, opens without th
     tab.store(:local, "saves", saved.replace(`,"clamps":[]`, field))
     tab.reload()
     expect ledger(tab) == ["5,350", "650", "0"] and has_clamps(tab, "0 clamps")
-    expect helpers.caption(tab).starts_with("Each stretch of the rim")
+    expect caption(tab).starts_with("Each stretch of the rim")
   }
 }
 
 test "Undo reaches the clamps that were handed over, whenever the architect is stopped" {
   set_time_limit(5m)
   (time, strokes) = each((500ms, 0), (1250ms, 1), (3250ms, 2))
-  tab = open_studio()
-  tab.resize(700, 500)
-  helpers.load_save(tab, helpers.stranded())
+  tab = open_small_studio()
+  load_save(tab, stranded())
   tab.click("Play for me")
   wait(time)
   tab.click("Play for me")
@@ -222,7 +221,7 @@ test "Undo reaches the clamps that were handed over, whenever the architect is s
     expect_clamps(tab, [111])
   }
 
-  expect helpers.strokes_saved(tab) == 0
+  expect strokes_saved(tab) == 0
   tab.press("ctrl+z")
   expect_clamps(tab, [])
   expect tab.is_disabled("Undo")

@@ -3,21 +3,17 @@ import ./game/cities { Building }
 import ./game/game { Game }
 import ./game/saves { SavedGame }
 import ./helpers {
-  caption, counts, ledger, load_save, open_studio, solution_of, stroke, toggle_hold,
+  after_strokes, caption, counts, finish, ledger, load_save, open_studio, solution_of, stroke,
+  toggle_hold,
 }
 
 with test_tabs
 
 // Loads a city that's one stroke from its end, and makes that stroke.
 fn finish_quickly(tab: BrowserTab, city: City) {
-  var game = Game(city), notches = solution_of(city)
+  var notches = solution_of(city)
   last = notches.pop() else panic("there's no solution")
-  for notch in notches {
-    game.shake(game.figure(notch, []), 60)
-    game.settle()
-  }
-
-  load_save(tab, SavedGame(game))
+  load_save(tab, SavedGame(after_strokes(city, notches, 60)))
   stroke(tab, last, 1s)
   wait(250ms)
 }
@@ -54,7 +50,7 @@ test "releasing the last building starts the flyover, and the plaque has the ord
   set_time_limit(3m)
   tab = open_studio()
   toggle_hold(tab, :observatory)
-  helpers.finish(tab, :aubade)
+  finish(tab, :aubade)
   expect ledger(tab) == ["4,237", "1,620", "143"] and counts(tab)[2] == "712 of 440"
   expect tab.count(css(".tick")) == 0
   tab.click("Hint")
@@ -95,7 +91,7 @@ test "the last city's plaque leads nowhere, and the architect has nothing left t
   set_time_limit(3m)
   tab = open_studio()
   tab.click("Carillon")
-  for notch in [30, 2, 54, 2, 14, 34, 50, 10, 18, 70, 22, 46] { stroke(tab, notch, 1s) }
+  finish(tab, :carillon)
   expect tab.texts(css(".plaque p")) == ["Sung in 12 strokes, with 46 grains spilled"]
   expect order_shown(tab)
     == "Campanile, Gate, Theatre, Observatory, Harbour, Colonnade, Temple, Parliament"

@@ -7,12 +7,11 @@ import ./game/opening
 import ./game/saves { SavedGame, Saves }
 import ./game/shelf { Shelf }
 import ./helpers {
-  after_one, after_two, caption, held, lying, open_studio, poured, saves_in, stroke, toggle_hold,
+  after_one, after_two, caption, carillon_bowed, held, lying, open_small_studio, open_studio,
+  poured, saves_in, stroke, toggle_hold,
 }
 
 with test_tabs
-
-const carillon_bowed = "411, 149, 245, 6, 143, 79, 231, 389"
 
 fn has_notice(tab: BrowserTab) -> Bool {
   tab.is_visible("Your changes couldn't be saved on this device.")
@@ -126,8 +125,7 @@ const rooms = [30_000, 100_000, 170_000, 260_000, 420_000, 650_000, 950_000, 1_4
 test "whatever room there is, nothing that would fit is left out, and only a city gets a notice" {
   set_time_limit(10m)
   is_refused_at_first = each(false, true)
-  tab = open_studio()
-  tab.resize(700, 500)
+  tab = open_small_studio()
   played = bow_each_city(tab, false)
   for room in rooms {
     tab.store(:local, "saves", none)
@@ -184,8 +182,7 @@ fn Model.toggle(edit self, player: Int, building: Building) {
 test "whenever the storage fills or clears, two tabs save all that there's room for, and agree" {
   set_time_limit(10m)
   var draws = random.new(each(1..=3))
-  tabs = [open_studio(), open_studio()]
-  for tab in tabs { tab.resize(700, 500) }
+  tabs = [open_small_studio(), open_small_studio()]
   var model = Model { players: [Player {}, Player {}] }
   for _ in 0..60 {
     player = draws.below(2)

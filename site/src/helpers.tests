@@ -1,4 +1,4 @@
-// Steps and questions that the page's tests share.
+// The games, saves, steps and questions that the tests share.
 import json
 import test_tabs { BrowserTab, TestColor, css, open_tab, wait }
 import ./game/cities { Building, City }
@@ -19,6 +19,21 @@ pub fn open_studio() -> BrowserTab {
   tab
 }
 
+// Drawing takes much of a page test's time, so the long ones use a small window. The upright one
+// has the smaller table, and the landscape one has the desktop's layout.
+pub table SmallWindow | width: Int | height: Int {
+  landscape           | 700        | 500
+  upright             | 360        | 640
+}
+
+pub fn shrink(tab: BrowserTab, window: SmallWindow) { tab.resize(window.width, window.height) }
+
+pub fn open_small_studio(window: SmallWindow = :landscape) -> BrowserTab {
+  tab = open_studio()
+  shrink(tab, window)
+  tab
+}
+
 pub fn load_save(tab: BrowserTab, saved: SavedGame) {
   tab.store(:local, "saves", json.encode(Saves { city: saved.city, games: [saved] }))
   tab.reload()
@@ -32,7 +47,41 @@ pub fn shelf_with(take saved: SavedGame) -> Shelf { Shelf(Saves { games: [saved]
 
 pub fn shelf_from(text: Str) -> Shelf { Shelf(json.decode<Saves>(text)) }
 
-pub fn strokes_saved(tab: BrowserTab) -> Int { saves_in(tab).games[0].strokes }
+// In all the cities together.
+pub fn strokes_saved(tab: BrowserTab) -> Int {
+  games = saves_in(tab).games
+  if games.is_empty() { panic("no city is saved") }
+  games.sum(game => Int(game.strokes))
+}
+
+// A whole stroke by the rules alone, with no page. Returns the buildings that it raises.
+pub fn play_stroke(
+  edit game: Game,
+  notch: Notch,
+  ticks: Size,
+  clamps: [Notch] = [],
+) -> ignorable List<Building> {
+  game.shake(game.figure(notch, clamps), ticks)
+  game.settle()
+}
+
+pub fn after_strokes(city: City, notches: [Notch], ticks: Size) -> Game {
+  var game = Game(city)
+  for notch in notches { play_stroke(edit game, notch, ticks) }
+  game
+}
+
+// Some of Aubade's sand has spilled, and its Colonnade stands.
+pub fn played() -> Game { after_strokes(:aubade, [90, 6], 120) }
+
+// Aubade needs 2,060 grains. Just `spare` more are left, and they're all at the brink.
+pub fn at_the_brink(spare: Size) -> SavedGame {
+  SavedGame {
+    ..SavedGame(Game(:aubade)),
+    loose: List.filled(2060 + spare, (i16(9999), i16(0))),
+    spilled: List.filled(3940 - spare, (i16(0), i16(10010))),
+  }
+}
 
 // Only the harbour is left, and all the sand is on the far side of the rotunda. The architect's
 // answer to this needs a clamp at notch 111.
@@ -72,6 +121,13 @@ pub fn stroke(tab: BrowserTab, notch: Notch, time: Duration) {
   tab.pointer_up()
 }
 
+// This leaves the focus where it is, so Space may press a button instead of bowing.
+pub fn space_for(tab: BrowserTab, time: Duration) {
+  tab.key_down("space")
+  wait(time)
+  tab.key_up("space")
+}
+
 // On a fresh Aubade, these leave the counts below.
 pub fn bow_two_strokes(tab: BrowserTab) {
   stroke(tab, 6, 2s)
@@ -81,6 +137,9 @@ pub fn bow_two_strokes(tab: BrowserTab) {
 pub const poured = "156, 187, 118, 134"
 pub const after_one = "raised, 0, 110, 0"
 pub const after_two = "raised, 0, 212, 297"
+
+// On a fresh Carillon, a second at notch 30 leaves these.
+pub const carillon_bowed = "411, 149, 245, 6, 143, 79, 231, 389"
 
 pub fn drag(tab: BrowserTab, from: Point, to: Point) {
   point_to(tab, from)
@@ -108,6 +167,13 @@ pub fn is_clamp_drawn(tab: BrowserTab, notch: Notch) -> Bool {
 pub fn ledger(tab: BrowserTab) -> List<Text> { tab.texts(css(".ledger dd")) }
 
 pub fn counts(tab: BrowserTab) -> List<Text> { tab.texts(css(".count")) }
+
+// What `counts` should give for this game.
+pub fn counts_of(game: Game) -> List<Text> {
+  game.progress().map(plot => {
+    if plot.is_raised { "raised" } else { "{plot.lying} of {plot.site.building.grains}" }
+  })
+}
 
 // A second's bowing at each of these notches finishes the city.
 pub table solution_of(city: City) -> List<Notch> {

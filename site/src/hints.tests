@@ -4,8 +4,9 @@ import ./game/sand { Grain }
 import ./game/saves { SavedGame }
 import ./geometry { lifted, point }
 import ./helpers {
-  caption, color_at, counts, held, is_clamp_drawn, toggle_hold, ledger, load_save, open_studio,
-  point_to, stroke, strokes_saved,
+  after_strokes, at_the_brink, caption, color_at, counts, counts_of, has_clamps, held,
+  is_clamp_drawn, ledger, load_save, lying, open_small_studio, open_studio, play_stroke, point_to,
+  poured, shrink, stranded, stroke, strokes_saved, toggle_hold,
 }
 
 with test_tabs
@@ -42,7 +43,7 @@ test "a tap on a green mark doesn't count as the stroke that the hint asked for"
 test "a hint that needs a clamp sets it" {
   set_time_limit(2m)
   tab = open_studio()
-  load_save(tab, helpers.stranded())
+  load_save(tab, stranded())
   wait(250ms)
   expect not is_clamp_drawn(tab, 111)
   tab.click("Hint")
@@ -68,9 +69,8 @@ test "a hint goes once it no longer applies" {
 test "the architect stops playing when asked, even in the middle of a stroke" {
   set_time_limit(2m)
   tab = open_studio()
-  poured = counts(tab)
   tab.click("Play for me")
-  expect becomes_true(3s, () => counts(tab) != poured)
+  expect becomes_true(3s, () => lying(tab) != poured)
   tab.click(each("Play for me", "Hint", "Start again"))
   resting = counts(tab)
   wait(2s)
@@ -98,16 +98,8 @@ test "the architect finishes Aubade, and a pointer that passes by doesn't jog th
 
 test "the architect stops, and says why, rather than spill the last of the spare sand" {
   set_time_limit(2m)
-
-  // Aubade needs 2,060 grains. Ten more are left, and they're all at the brink.
-  brink = SavedGame {
-    ..SavedGame(Game(:aubade)),
-    loose: List.filled(2070, (i16(9999), i16(0))),
-    spilled: List.filled(3930, (i16(0), i16(10010))),
-  }
-
   tab = open_studio()
-  load_save(tab, brink)
+  load_save(tab, at_the_brink(10))
   tab.click(each("Play for me", "Hint"))
   wait(3s)
   expect tab.texts(css(".spare")) == ["10 to spare"]
@@ -147,16 +139,11 @@ test "whoever left green marks on the rim, Play for me plays as it would without
   expect caption(tab).ends_with(": Compass.")
   play_one_stroke(tab)
 
-  var game = Game(:aubade)
-  game.shake(game.figure(63, []), ticks)
-  game.settle()
+  var game = after_strokes(:aubade, [63], ticks)
   fresh = architect.advise(game, []) else panic("there's sand to spare")
   expect fresh.notches[0] != 42
-  game.shake(game.figure(fresh.notches[0], fresh.clamps), 60)
-  game.settle()
-  expect counts(tab) == game.progress().map(plot => {
-    if plot.is_raised { "raised" } else { "{plot.lying} of {plot.site.building.grains}" }
-  })
+  play_stroke(edit game, fresh.notches[0], 60, clamps: fresh.clamps)
+  expect counts(tab) == counts_of(game)
 }
 
 fn is_playing(tab: BrowserTab) -> Bool { tab.attribute("Play for me", "aria-pressed") == "true" }
@@ -172,12 +159,14 @@ fn open_thin_plate() -> BrowserTab {
 
 fn play_until_it_rests(tab: BrowserTab) {
   last = strokes_saved(tab) + 30
-  tab.resize(360, 640)
+  shrink(tab, :upright)
   tab.click("Play for me")
   while is_playing(tab) and strokes_saved(tab) <= last { wait(5s) }
   expect strokes_saved(tab) == last and not is_playing(tab)
   expect caption(tab)
     == "The architect rests after 30 strokes. Carry on, or press Play for me again."
+
+  // is_marked looks at single pixels, which needs the usual size.
   tab.resize(1280, 800)
   wait(250ms)
   for notch in 2..120 by 4 { expect not is_marked(tab, notch) }
@@ -205,8 +194,7 @@ const all_held = "Every building that’s left is held. Release one to go on."
 
 test "the architect builds round a hold, and then says that all that's left is held" {
   set_time_limit(5m)
-  tab = open_studio()
-  tab.resize(700, 500)
+  tab = open_small_studio()
   toggle_hold(tab, :rotunda)
   tab.click("Hint")
   wait(500ms)
@@ -220,12 +208,12 @@ test "the architect builds round a hold, and then says that all that's left is h
 test "with all that's left held, the architect makes no stroke or mark, and moves no clamp" {
   set_time_limit(2m)
   tab = open_studio()
-  load_save(tab, helpers.stranded())
+  load_save(tab, stranded())
   toggle_hold(tab, :harbour)
   tab.click(each("Hint", "Play for me"))
   wait(2s)
   expect caption(tab) == all_held and not is_playing(tab) and tab.is_disabled("Undo")
-  expect helpers.has_clamps(tab, "0 clamps")
+  expect has_clamps(tab, "0 clamps")
   for notch in 2..120 by 4 { expect not is_marked(tab, notch) }
   toggle_hold(tab, :harbour)
   expect caption(tab) != all_held

@@ -2,7 +2,7 @@ import json
 import test_tabs { BrowserTab, css, wait }
 import ./game/cities { Building, City }
 import ./helpers {
-  caption, has_clamps, held, hold_button, ledger, lying, open_studio, plate, point_to, saves_in,
+  caption, has_clamps, held, hold_button, ledger, lying, open_studio, point_to, poured, saves_in,
   stroke, strokes_saved, toggle_hold,
 }
 import ./plate/rim
@@ -16,11 +16,6 @@ fn open_brimming() -> BrowserTab {
   toggle_hold(tab, :colonnade)
   stroke(tab, 6, 2s)
   tab
-}
-
-fn press_space(tab: BrowserTab) {
-  tab.focus(plate())
-  tab.key_down("space")
 }
 
 test "a held building waits, and its release is one step of Undo and no stroke" {
@@ -82,9 +77,8 @@ test "a release raises that building alone, and is no step if it raises nothing"
 test "a release during a stroke counts when the bow lifts, and Undo takes back both" {
   set_time_limit(2m)
   tab = open_studio()
-  poured = lying(tab)
   toggle_hold(tab, :colonnade)
-  press_space(tab)
+  tab.key_down("space")
   wait(1500ms)
   toggle_hold(tab, :colonnade)
   expect ledger(tab) == ["6,000", "0", "0"] and caption(tab).ends_with("Lift the bow!")
@@ -105,7 +99,7 @@ test "a release during a stroke counts when the bow lifts, and Undo takes back b
 test "a hold during a stroke counts when the bow lifts" {
   set_time_limit(2m)
   tab = open_studio()
-  press_space(tab)
+  tab.key_down("space")
   wait(1500ms)
   toggle_hold(tab, :colonnade)
   wait(500ms)
@@ -118,7 +112,7 @@ test "a hold during a stroke counts when the bow lifts" {
 test "a release during a press that's too quick to be a stroke still raises its building" {
   set_time_limit(2m)
   tab = open_brimming()
-  press_space(tab)
+  tab.key_down("space")
   toggle_hold(tab, :colonnade)
   tab.key_up("space")
   expect lying(tab) == "raised, 0, 110, 0" and saves_in(tab).games[0].raised == [:colonnade]
@@ -131,7 +125,7 @@ test "a tab that follows a release in mid-stroke leaves nothing waiting, and the
   set_time_limit(2m)
   bowing = open_brimming()
   other = open_studio()
-  press_space(bowing)
+  bowing.key_down("space")
   toggle_hold(bowing, :colonnade)
   wait(1s)
   expect lying(other) == "raised, 0, 110, 0" and ledger(bowing) == ["6,000", "0", "0"]

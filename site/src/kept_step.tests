@@ -5,8 +5,9 @@ import ./game/opening
 import ./game/shelf { Shelf }
 import ./game/snapshots { SavedSnapshot }
 import ./helpers {
-  after_one, after_two, bow_two_strokes, caption, drag, has_clamps, held, is_clamp_drawn, ledger,
-  lying, open_studio, poured, saves_in, solution_of, stroke, toggle_hold,
+  after_one, after_two, bow_two_strokes, caption, carillon_bowed, drag, has_clamps, held,
+  is_clamp_drawn, ledger, load_save, lying, open_studio, poured, saves_in, solution_of,
+  start_stroke, stranded, stroke, toggle_hold,
 }
 import ./plate/rim
 import ./scene/clamps { resting_places }
@@ -43,13 +44,13 @@ test "each city keeps its own step, and Undo leaves the others alone" {
   tab.click("Carillon")
   stroke(tab, 30, 1s)
   carillon = saves_in(tab).games[1]
-  expect lying(tab) == "411, 149, 245, 6, 143, 79, 231, 389" and carillon.city == :carillon
+  expect lying(tab) == carillon_bowed and carillon.city == :carillon
   tab.click("Cantilena")
   expect tab.is_disabled("Undo")
   for button in ["Aubade", "Undo"] { tab.click(button) }
   expect lying(tab) == poured and saves_in(tab).games.has(carillon)
   tab.click("Carillon")
-  expect lying(tab) == "411, 149, 245, 6, 143, 79, 231, 389"
+  expect lying(tab) == carillon_bowed
   tab.click("Undo")
   expect lying(tab) == "286, 175, 93, 163, 190, 140, 81, 154"
 }
@@ -103,7 +104,7 @@ test "Start again is kept as a step, with the holds and clamps that it took off"
 test "the architect's first move of the clamps is kept as a step" {
   set_time_limit(2m)
   tab = open_studio()
-  helpers.load_save(tab, helpers.stranded())
+  load_save(tab, stranded())
   tab.click("Play for me")
   wait(500ms)
   tab.reload()
@@ -146,7 +147,7 @@ test "Undo in a tab that has fallen behind only catches up, even in the middle o
   newer.games[0].revision = 9
   tab.click("Undo")
   if each(false, true) {
-    helpers.start_stroke(tab, 70)
+    start_stroke(tab, 70)
     wait(250ms)
   }
 

@@ -1,5 +1,8 @@
 import test_tabs { BrowserTab, css, wait }
-import ./helpers { counts, held, hold_button, ledger, open_studio, plate, stroke, toggle_hold }
+import ./helpers {
+  counts, held, hold_button, ledger, lying, open_small_studio, open_studio, plate, poured,
+  space_for, stroke, toggle_hold,
+}
 
 with test_tabs
 
@@ -8,9 +11,7 @@ test "the arrows move the bow, C and X work the clamps, and Space bows" {
   for key in ["up", "up", "c", "down"] { tab.press(key) }
   expect tab.name_of(plate()) == "The plate, with the bow on the Star and 1 clamp set"
   for key in ["x", "down", "left", "left", "left"] { tab.press(key) }
-  tab.key_down("space")
-  wait(2s)
-  tab.key_up("space")
+  space_for(tab, 2s)
   expect ledger(tab) == ["5,350", "650", "0"]
 }
 
@@ -31,8 +32,7 @@ fn all_that_shows(tab: BrowserTab) -> (Text, Text, Text?) {
 test "a key that's held goes on moving the bow, but does anything else just once" {
   set_time_limit(5m)
   command = each(commands)
-  tab = open_studio()
-  tab.resize(360, 640)
+  tab = open_small_studio(window: :upright)
   for notch in [40, 6] { stroke(tab, notch, 250ms) }
   down = command.keys.replace("mod", "ctrl").split('+').list().map(key => "{key}")
   for key in down { tab.key_down(key) }
@@ -44,23 +44,20 @@ test "a key that's held goes on moving the bow, but does anything else just once
 
 test "undoing in the middle of a stroke ends it, though Space is still held" {
   tab = open_studio()
-  poured = counts(tab)
   tab.key_down("space")
   wait(1s)
-  expect counts(tab) != poured
+  expect lying(tab) != poured
   tab.press("ctrl+z")
   tab.key_repeat("space")
   wait(500ms)
   tab.key_up("space")
-  expect counts(tab) == poured and tab.is_disabled("Undo")
+  expect lying(tab) == poured and tab.is_disabled("Undo")
 }
 
 test "Space presses a button that has the focus, and doesn't bow" {
   tab = open_studio()
   tab.focus("From above")
-  tab.key_down("space")
-  wait(500ms)
-  tab.key_up("space")
+  space_for(tab, 500ms)
   expect tab.attribute("From above", "aria-pressed") == "true" and tab.is_disabled("Undo")
 }
 

@@ -1,6 +1,6 @@
 import test_tabs { css, open_blank_tab }
 import ./game/cities { Building }
-import ./helpers { open_studio, point_to, toggle_hold, toggle_try }
+import ./helpers { hold_button, open_studio, point_to, stroke, toggle_hold, toggle_try }
 import ./plate/rim
 
 with test_tabs
@@ -29,11 +29,11 @@ test "on a phone each toggle suits a finger, and none moves when a building rise
   tab = open_studio()
   tab.resize(390, 1400)
   toggle_hold(tab, :colonnade)
-  helpers.stroke(tab, 6, 2s)
+  stroke(tab, 6, 2s)
   boxes = tab.bounding_boxes(css(".toggles button"))
   expect boxes.size == 8 and boxes.all(box => box.width >= 44.0 and box.height >= 44.0)
   expect boxes.all(box => boxes.count(other => other.overlaps(box)) == 1)
   expect not tab.overflows_horizontally(css("html"))
-  tab.tap(helpers.hold_button(:colonnade))
+  tab.tap(hold_button(:colonnade))
   expect tab.bounding_boxes(css(".toggles button")) == boxes[2..]
 }

@@ -4,7 +4,7 @@ import ./game/game { Game }
 import ./game/saves { SavedGame }
 import ./geometry { lifted, point }
 import ./helpers {
-  color_at, load_save, open_studio, pixel_of, point_to, stroke, toggle_hold, toggle_try,
+  color_at, load_save, open_studio, pixel_of, plate, point_to, stroke, toggle_hold, toggle_try,
 }
 import ./plate/vibration { Weight }
 
@@ -153,13 +153,13 @@ test "a building that's undone leaves the picture" {
   set_time_limit(2m)
   tab = open_studio()
   dome = lifted(point(0.0, 0.68), 0.165)
-  poured = color_at(tab, dome)
+  unbuilt = color_at(tab, dome)
   stroke(tab, 6, 2s)
   wait(2s)
-  expect color_at(tab, dome).b > 210 and poured.b < 210
+  expect color_at(tab, dome).b > 210 and unbuilt.b < 210
   tab.click("Undo")
   wait(250ms)
-  expect color_at(tab, dome) == poured
+  expect color_at(tab, dome) == unbuilt
 }
 
 fn is_pink(color: TestColor) -> Bool {
@@ -232,10 +232,10 @@ test "a held building's tag has room for another word" {
   set_time_limit(2m)
   tab = open_swept()
   corner = pixel_of(tab, lifted(point(0.0, -0.16), 0.0)) + point(42.0, 6.0)
-  expect tab.color_at(helpers.plate(), corner.x, corner.y).a == 0
+  expect tab.color_at(plate(), corner.x, corner.y).a == 0
   toggle_hold(tab, :rotunda)
   wait(250ms)
-  expect tab.color_at(helpers.plate(), corner.x, corner.y).a > 150
+  expect tab.color_at(plate(), corner.x, corner.y).a > 150
 }
 
 // How many rows of pixels have ink, in the middle of the slip that's below a near medallion.
@@ -243,7 +243,7 @@ fn height_of_name(tab: BrowserTab, note: Note) -> Int {
   top = pixel_of(tab, lifted(rim.place_of(note.middle()) * 1.185 - point(0.0, 0.108), desk.height))
   rows = List.filled_by(15, down => top.y + 3.0 + F64(down))
   rows.count(y => List.filled_by(12, across => top.x - 12.0 + F64(across)).any(x => {
-    color = tab.color_at(helpers.plate(), x, y)
+    color = tab.color_at(plate(), x, y)
     color.a == 255 and color.r < 200
   }))
 }

@@ -3,7 +3,9 @@ import test_tabs { BrowserTab, css, open_blank_tab, wait }
 import ./game/revisions { keep, revision_of }
 import ./game/saves { SavedGame, Saves }
 import ./helpers {
-  caption, counts, ledger, load_save, open_studio, saves_in, start_stroke, stroke, strokes_saved,
+  after_strokes, at_the_brink, caption, counts, has_clamps, ledger, load_save, lying,
+  open_small_studio, open_studio, point_to, poured, saves_in, space_for, start_stroke, stroke,
+  strokes_saved,
 }
 import ./scene/clamps { resting_places }
 
@@ -47,11 +49,10 @@ test "play goes on when the browser's storage is full" {
 
 test "Undo takes back a stroke and the building that it raised, for good" {
   tab = open_studio()
-  poured = counts(tab)
   stroke(tab, 6, 2s)
   expect caption(tab) == "You’ve raised the Colonnade. The weight bends every figure."
   tab.click("Undo")
-  expect counts(tab) == poured and tab.is_disabled("Undo")
+  expect lying(tab) == poured and tab.is_disabled("Undo")
   expect caption(tab).starts_with("Press and hold")
   tab.reload()
   expect ledger(tab) == ["6,000", "0", "0"]
@@ -85,17 +86,10 @@ test "a city that's started again is still fresh after a reload, which keeps jus
   expect ledger(tab) == ["5,350", "650", "0"] and tab.is_disabled("Undo")
 }
 
-fn tap_space(tab: BrowserTab) {
-  tab.key_down("space")
-  wait(250ms)
-  tab.key_up("space")
-}
-
 test "Undo goes back 60 steps and no further, and Start again is one of them" {
   set_time_limit(5m)
-  tab = open_studio()
-  tab.resize(360, 640)
-  for _ in 0..61 { tap_space(tab) }
+  tab = open_small_studio(window: :upright)
+  for _ in 0..61 { space_for(tab, 250ms) }
   expect strokes_saved(tab) == 61
   for button in ["Start again", "Clear the plate"] { tab.click(button) }
   for _ in 0..60 { tab.press("ctrl+z") }
@@ -105,11 +99,10 @@ test "Undo goes back 60 steps and no further, and Start again is one of them" {
 test "the kept step counts among the 60" {
   set_time_limit(10m)
   (new_steps, strokes_left) = each((59, 0), (60, 1))
-  tab = open_studio()
-  tab.resize(360, 640)
-  tap_space(tab)
+  tab = open_small_studio(window: :upright)
+  space_for(tab, 250ms)
   tab.reload()
-  for _ in 0..new_steps { tap_space(tab) }
+  for _ in 0..new_steps { space_for(tab, 250ms) }
   for _ in 0..60 { tab.press("ctrl+z") }
   expect strokes_saved(tab) == strokes_left and tab.is_disabled("Undo")
 }
@@ -146,9 +139,7 @@ test "a stroke in a tab that was left open doesn't pull down what another tab ha
 
 // Saves Aubade with its colonnade standing, as another tab would.
 fn build_elsewhere(tab: BrowserTab, is_heard: Bool) {
-  var built = Game(:aubade)
-  built.shake(built.figure(6, []), 120)
-  built.settle()
+  built = after_strokes(:aubade, [6], 120)
   var stored = saves_in(tab)
   keep(edit stored, SavedGame(built), revision_of(stored, :aubade))
   tab.store(:local, "saves", json.encode(stored), is_heard: is_heard)
@@ -158,8 +149,7 @@ type Saving = lift_bow | leave_tab | leave_city | open_help | undo | start_again
 
 test "however a tab that has fallen behind comes to save, it takes up the newer city instead" {
   set_time_limit(5m)
-  tab = open_studio()
-  tab.resize(360, 640)
+  tab = open_small_studio(window: :upright)
   stroke(tab, 40, 250ms)
   saving = each(Saving.all)
   if saving is :lift_bow | :leave_tab | :leave_city | :open_help {
@@ -190,15 +180,14 @@ type Cause = hint_in_stroke | hint_in_drag | drop_clamp | clamp_key
 
 test "a tab that has fallen behind says so when a clamp or a hint makes it save" {
   set_time_limit(3m)
-  tab = open_studio()
-  tab.resize(700, 500)
+  tab = open_small_studio()
   stroke(tab, 40, 250ms)
   cause = each(Cause.all)
   if cause is :hint_in_stroke { tab.key_down("space") }
   if cause is :hint_in_drag | :drop_clamp {
-    helpers.point_to(tab, resting_places[0])
+    point_to(tab, resting_places[0])
     tab.pointer_down()
-    helpers.point_to(tab, rim.place_of(30))
+    point_to(tab, rim.place_of(30))
   }
 
   wait(250ms)
@@ -210,7 +199,7 @@ test "a tab that has fallen behind says so when a clamp or a hint makes it save"
   }
 
   wait(1s)
-  expect counts(tab)[0] == "raised" and helpers.has_clamps(tab, "0 clamps")
+  expect counts(tab)[0] == "raised" and has_clamps(tab, "0 clamps")
   expect caption(tab) == "This is the city as you left it in another tab."
 }
 
@@ -264,15 +253,8 @@ test "a tab that slept through another city's save doesn't erase it" {
 }
 
 test "the page says so as soon as there's too little sand left" {
-  // Aubade needs 2,060 grains. Just that many are left, and they're all at the brink.
-  brink = SavedGame {
-    ..SavedGame(Game(:aubade)),
-    loose: List.filled(2060, (i16(9999), i16(0))),
-    spilled: List.filled(3940, (i16(0), i16(10010))),
-  }
-
   tab = open_studio()
-  load_save(tab, brink)
+  load_save(tab, at_the_brink(0))
   expect tab.texts(css(".spare")) == ["0 to spare"] and not caption(tab).starts_with("Too much")
   start_stroke(tab, 18)
   wait(500ms)

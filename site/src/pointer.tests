@@ -2,7 +2,8 @@ import test_tabs { BrowserTab, wait }
 import ./game/game { Game }
 import ./geometry { lifted }
 import ./helpers {
-  caption, counts, drag, has_clamps, is_clamp_drawn, open_studio, pixel_of, plate, point_to, stroke,
+  caption, counts, counts_of, drag, has_clamps, is_clamp_drawn, open_small_studio, open_studio,
+  pixel_of, plate, play_stroke, point_to, start_stroke, stroke,
 }
 
 with test_tabs
@@ -28,11 +29,9 @@ test "the sand feels both clamps and the building that stands" {
   expect is_clamp_drawn(tab, 25) and is_clamp_drawn(tab, 100)
 
   var game = Game(:aubade)
-  game.shake(game.figure(6, []), 120)
-  expect game.settle() == [:colonnade]
+  expect play_stroke(edit game, 6, 120) == [:colonnade]
   game.shake(game.figure(42, [25, 100]), 60)
-  expected = game.progress().map(plot => "{plot.lying} of {plot.site.building.grains}")
-  expect counts(tab)[1..] == expected[1..]
+  expect counts(tab) == counts_of(game)
 }
 
 test "a clamp can be moved along the rim, and dragged off it" {
@@ -69,7 +68,7 @@ test "a clamp goes back to its place if the touch is interrupted" {
 
 test "the bow slides along the rim in one stroke, even if the pointer strays inward" {
   tab = open_studio()
-  helpers.start_stroke(tab, 14)
+  start_stroke(tab, 14)
   wait(500ms)
   point_to(tab, rim.place_of(40) * 0.4)
   wait(500ms)
@@ -92,7 +91,7 @@ type Control = space | on_rim | on_clamp | play_for_me
 fn take_up(tab: BrowserTab, control: Control) {
   match control {
     :space => tab.key_down("space")
-    :on_rim => helpers.start_stroke(tab, 6)
+    :on_rim => start_stroke(tab, 6)
     :on_clamp => {
       point_to(tab, clamps.resting_places[0])
       tab.pointer_down()
@@ -129,8 +128,7 @@ test "a stroke ends when the control that began it lets go, and not when another
     (Control.play_for_me, Control.on_rim),
   )
 
-  tab = open_studio()
-  tab.resize(360, 640)
+  tab = open_small_studio(window: :upright)
 
   // A press takes the bow from the architect, so there the other control can only come first.
   if bower == :play_for_me or each(true, false) {

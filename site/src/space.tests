@@ -1,18 +1,12 @@
 // Whether Space bows or presses a button.
 import test_tabs { BrowserTab, css, wait }
 import ./helpers {
-  after_one, after_two, bow_two_strokes, buttons, held, lying, open_studio, saves_in, stroke,
-  toggle_hold,
+  after_one, after_two, bow_two_strokes, buttons, finished, held, load_save, lying,
+  open_small_studio, open_studio, point_to, space_for, stroke, strokes_saved, toggle_hold,
 }
 import ./plate/rim
 
 with test_tabs
-
-fn hold_space(tab: BrowserTab, time: Duration) {
-  tab.key_down("space")
-  wait(time)
-  tab.key_up("space")
-}
 
 fn tab_to(tab: BrowserTab, button: Str) {
   for _ in 0..40 {
@@ -28,7 +22,7 @@ test "after a click on Undo, Space bows the stroke again" {
   tab = open_studio()
   bow_two_strokes(tab)
   tab.click("Undo")
-  hold_space(tab, 1s)
+  space_for(tab, 1s)
   expect lying(tab) == after_two
 }
 
@@ -45,7 +39,7 @@ test "after a click on Hold, Space bows and the building stays held" {
   set_time_limit(2m)
   tab = open_studio()
   toggle_hold(tab, :colonnade)
-  hold_space(tab, 2s)
+  space_for(tab, 2s)
   expect lying(tab) == "873, 0, 110, 0" and held(tab) == ["Colonnade"]
 }
 
@@ -65,19 +59,17 @@ test "after a click on How to play, Space bows, however the help was closed" {
     }
   }
 
-  hold_space(tab, 2s)
+  space_for(tab, 2s)
   expect tab.count(css("dialog")) == 0 and lying(tab) == after_one
 }
-
-fn strokes_made(tab: BrowserTab) -> Int { saves_in(tab).games.sum(game => Int(game.strokes)) }
 
 fn switched_on(tab: BrowserTab) -> List<Text> { tab.texts(css("button[aria-pressed=true]")) }
 
 fn expect_space_to_bow(tab: BrowserTab) {
-  (strokes, switches) = (strokes_made(tab), switched_on(tab))
-  helpers.point_to(tab, rim.place_of(40))
-  hold_space(tab, 250ms)
-  expect strokes_made(tab) == strokes + 1
+  (strokes, switches) = (strokes_saved(tab), switched_on(tab))
+  point_to(tab, rim.place_of(40))
+  space_for(tab, 250ms)
+  expect strokes_saved(tab) == strokes + 1
   expect switched_on(tab) == switches and tab.count(css("dialog")) == 0
 }
 
@@ -92,8 +84,7 @@ fn press_with_pointer(tab: BrowserTab, button: Str, press: Press) {
 test "whichever button was last clicked or tapped, Space makes a stroke and presses nothing" {
   set_time_limit(5m)
   press = each(Press.all)
-  tab = open_studio()
-  tab.resize(700, 500)
+  tab = open_small_studio()
   stroke(tab, 40, 250ms)
   expect buttons(tab).size >= 18
   for button in reverse buttons(tab) {
@@ -110,8 +101,7 @@ type Aside = keep_it | keep_it_by_key | clear_the_plate | dismiss | words | othe
 
 test "Space still bows once a dialog, a notice or another window has come between" {
   set_time_limit(5m)
-  tab = open_studio()
-  tab.resize(700, 500)
+  tab = open_small_studio()
   stroke(tab, 6, 2s)
   for aside in Aside.all {
     tab.click(if aside is :dismiss | :words | :other_window { "Sound" } else { "Start again" })
@@ -138,9 +128,8 @@ test "Space still bows once a dialog, a notice or another window has come betwee
 
 test "Space doesn't press a finished city's button that was clicked, though it can't bow" {
   set_time_limit(2m)
-  tab = open_studio()
-  tab.resize(700, 500)
-  helpers.load_save(tab, helpers.finished(:aubade))
+  tab = open_small_studio()
+  load_save(tab, finished(:aubade))
   tab.click("Fly over")
   tab.press("space")
   expect tab.is_visible("Land")
@@ -151,8 +140,7 @@ type Way = next_button | there_and_back | right_round | screen_reader | back_fro
 test "Space presses a button that the keyboard has reached, whatever was clicked before" {
   set_time_limit(3m)
   way = each(Way.all)
-  tab = open_studio()
-  tab.resize(700, 500)
+  tab = open_small_studio()
   tab.click(if way == :next_button { "From above" } else { "How to play" })
   tab.press("escape")
   match way {
@@ -163,14 +151,13 @@ test "Space presses a button that the keyboard has reached, whatever was clicked
     :back_from_help => for key in ["shift+tab", "tab", "enter", "escape"] { tab.press(key) }
   }
 
-  hold_space(tab, 250ms)
+  space_for(tab, 250ms)
   expect tab.count(css("dialog")) == 1 and tab.is_disabled("Undo")
 }
 
 test "Space presses a dialog's button after a stroke, even one that was let go in another window" {
   set_time_limit(2m)
-  tab = open_studio()
-  tab.resize(700, 500)
+  tab = open_small_studio()
   tab.key_down("space")
   wait(250ms)
   if each(false, true) {

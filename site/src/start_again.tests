@@ -1,10 +1,9 @@
 import test_tabs { BrowserTab, css, wait }
-import ./game/game { Game }
 import ./game/saves { SavedGame }
 import ./geometry { lifted }
 import ./helpers {
-  caption, counts, drag, has_clamps, held, is_clamp_drawn, ledger, load_save, lying, open_studio,
-  pixel_of, plate, stroke, toggle_hold, toggle_try,
+  caption, counts, drag, finished, has_clamps, held, is_clamp_drawn, ledger, load_save, lying,
+  open_studio, pixel_of, plate, poured, stroke, toggle_hold, toggle_try,
 }
 import ./keys
 import ./plate/rim
@@ -59,12 +58,8 @@ test "Start again names the city and its one building, and clearing them can be 
 }
 
 test "a finished city keeps its tick if the question is never answered" {
-  var saved = SavedGame(Game(:cantilena))
-  saved.raised = saved.city.sites().map(site => site.building)
-  saved.loose.truncate(3410)
-  saved.ticks = 600
   tab = open_studio()
-  load_save(tab, saved)
+  load_save(tab, SavedGame { ..finished(:cantilena), ticks: 600 })
   tab.click("Start again")
   expect tab.is_visible("Start Cantilena again?") and tab.is_visible("6 buildings will come down.")
   tab.reload()
@@ -73,11 +68,10 @@ test "a finished city keeps its tick if the question is never answered" {
 
 test "Start again doesn't ask when nothing stands" {
   tab = open_studio()
-  poured = counts(tab)
   stroke(tab, 62, 750ms)
-  expect counts(tab) != poured
+  expect lying(tab) != poured
   tab.click("Start again")
-  expect not is_asking(tab) and counts(tab) == poured
+  expect not is_asking(tab) and lying(tab) == poured
 }
 
 test "Start again ends a stroke, and asks about the building that the stroke raises" {

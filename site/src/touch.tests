@@ -1,7 +1,9 @@
 // Getting about the page with a finger.
 import test_tabs { BoundingBox, BrowserTab, becomes_true, css, open_blank_tab, wait }
 import ./geometry { Point, lifted, point }
-import ./helpers { after_one, hold_button, lying, pixel_of, plate }
+import ./helpers {
+  after_one, buttons, finished, has_clamps, hold_button, load_save, lying, pixel_of, plate,
+}
 import ./plate/rim
 import ./scene/clamps { resting_places }
 
@@ -80,7 +82,7 @@ test "a finger that bows or drags a clamp doesn't scroll the page" {
     tab.finger_up()
   }
 
-  expect helpers.has_clamps(tab, "1 clamp") and screen.scrolled() == 116.0
+  expect has_clamps(tab, "1 clamp") and screen.scrolled() == 116.0
 }
 
 // These lie on both sides of each size where the layout changes.
@@ -97,8 +99,8 @@ fn is_inside(box: BoundingBox, frame: BoundingBox) -> Bool {
 
 test "at every size, a finger has room to swipe beside the table, and the table hides no button" {
   set_time_limit(5m)
-  tab = open_screen(700, 500).tab
-  helpers.load_save(tab, helpers.finished(:aubade))
+  tab = open_screen(lengths[0], lengths[0]).tab
+  load_save(tab, finished(:aubade))
   var stuck = List<(Int, Int)>(), cut_off = List<(Int, Int)>()
   for width in lengths {
     for height in lengths {
@@ -127,7 +129,7 @@ test "from the middle of the table, a finger reaches every button, in a window o
   tab.click("Carillon")
   table = tab.bounding_box(plate())
   tab.scroll_by(css("h1"), 0.0, max(table.y + (table.height - F64(height)) / 2.0, 0.0))
-  names = helpers.buttons(tab)
+  names = buttons(tab)
   expect names.size >= 26
   for button in names.reversed() + names { expect screen.can_swipe_to(button) }
 }

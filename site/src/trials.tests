@@ -2,7 +2,8 @@ import test_tabs { BrowserTab, css, wait }
 import ./game/game { Game }
 import ./game/saves { SavedGame }
 import ./helpers {
-  caption, drag, ledger, lying, open_studio, point_to, stroke, toggle_hold, toggle_try,
+  caption, drag, ledger, load_save, lying, open_small_studio, open_studio, point_to, start_stroke,
+  stroke, toggle_hold, toggle_try,
 }
 import ./plate/rim { Notch }
 import ./scene/clamps { resting_places }
@@ -52,8 +53,7 @@ type Rising = release | undo | other_tab
 test "however a building comes to stand, it alone stops being tried" {
   set_time_limit(3m)
   rising = each(Rising.all)
-  tab = open_studio()
-  tab.resize(700, 500)
+  tab = open_small_studio()
   toggle_hold(tab, :colonnade)
   stroke(tab, 6, 2s)
   if rising == :undo {
@@ -98,14 +98,14 @@ test "trying leaves a hint, the architect and the plate's pitch alone" {
   wait(2s)
   expect tab.texts(css(".raised .name")) == ["Rotunda"]
   for button in ["Play for me", "Undo", "Undo"] { tab.click(button) }
-  helpers.start_stroke(tab, 114)
+  start_stroke(tab, 114)
   expect being_tried(tab) == ["Harbour"] and caption(tab).starts_with("The Crown, at 1347 Hz.")
 }
 
 test "How to play and the second tip explain both toggles" {
   set_time_limit(2m)
   tab = open_studio()
-  helpers.load_save(tab, SavedGame { ..SavedGame(Game(:aubade)), strokes: 4 })
+  load_save(tab, SavedGame { ..SavedGame(Game(:aubade)), strokes: 4 })
   expect caption(tab).contains("Try a building") and caption(tab).contains("Hold one")
   tab.click("How to play")
   expect tab.has_text(css("dialog"), "Press Try") and tab.has_text(css("dialog"), "Press Hold")

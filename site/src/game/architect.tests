@@ -1,17 +1,16 @@
 import ../geometry { point, polar }
-import ../helpers
+import ../helpers { after_strokes, play_stroke, solution_of }
 import ./cities { City }
 
 // Follows one piece of advice, until a building rises and so puts the rest of it out of date.
 fn follow(edit game: Game, advice: Advice) {
   for notch in advice.notches {
     expect rim.is_clear(notch, advice.clamps)
-    game.shake(game.figure(notch, advice.clamps), stroke_ticks)
-    if not game.settle().is_empty() { return }
+    if not play_stroke(edit game, notch, stroke_ticks, clamps: advice.clamps).is_empty() { return }
   }
 }
 
-fn finish(edit game: Game, take clamps: List<Notch>) {
+fn follow_to_the_end(edit game: Game, take clamps: List<Notch>) {
   for _ in 0..40 {
     advice = advise(game, clamps) else return
     follow(edit game, advice)
@@ -24,7 +23,7 @@ fn finish(edit game: Game, take clamps: List<Notch>) {
 test "every city can be finished with the sand provided" {
   set_time_limit(5m)
   var game = Game(each(City.all))
-  finish(edit game, [])
+  follow_to_the_end(edit game, [])
   expect game.raised.size == game.city.sites().size
   expect game.tally().built == game.city.sites().sum(site => site.building.grains)
   expect advise(game, []) is none
@@ -34,12 +33,8 @@ test "the architect can finish a city that someone else has muddled" {
   set_time_limit(5m)
   var game = Game(each(City.all))
   clamps: List<Notch> = [20, 71]
-  for notch in [115, 33, 90, 8, 60, 101] {
-    game.shake(game.figure(notch, clamps), 45)
-    game.settle()
-  }
-
-  finish(edit game, clamps)
+  for notch in [115, 33, 90, 8, 60, 101] { play_stroke(edit game, notch, 45, clamps: clamps) }
+  follow_to_the_end(edit game, clamps)
   expect game.is_finished()
 }
 
@@ -57,13 +52,8 @@ test "no advice loses a city, however little is to spare" {
 }
 
 test "each city has a written solution, which doesn't depend on the architect" {
-  var game = Game(each(City.all))
-  for notch in helpers.solution_of(game.city) {
-    game.shake(game.figure(notch, []), 60)
-    game.settle()
-  }
-
-  expect game.is_finished()
+  city = each(City.all)
+  expect after_strokes(city, solution_of(city), 60).is_finished()
 }
 
 test "the architect works only toward unheld buildings, and has no advice once they stand" {

@@ -1,4 +1,5 @@
 import ../geometry { point }
+import ../helpers { play_stroke }
 import ../plate/rim { Note }
 
 test "nothing rises from sand that has only been poured" {
@@ -108,8 +109,7 @@ test "the sand on a held footprint weighs nothing, and moves as if there were no
   holding.set_holds([:colonnade])
   for notch in [6, 40] {
     free.shake(free.figure(notch, []), 120)
-    holding.shake(holding.figure(notch, []), 120)
-    holding.settle()
+    play_stroke(edit holding, notch, 120)
     expect holding.grains == free.grains
   }
 }

@@ -1,21 +1,11 @@
 import ../geometry { point, polar }
-import ../helpers { shelf_from, shelf_with, solution_of }
+import ../helpers { played, shelf_from, shelf_with, solution_of, stroke }
 import ../plate/rim { Notch }
 import ./opening { clamps_of, game_of, is_finished, loss_of }
 import ./revisions { keep, revision_of }
 import ./sand { Fate }
 import ./shelf { Shelf }
 import ./tools { Tools }
-
-fn played() -> Game {
-  var game = Game(:aubade)
-  for notch in [90, 6] {
-    game.shake(game.figure(notch, []), 120)
-    game.settle()
-  }
-
-  game
-}
 
 fn reopened(saved: SavedGame) -> Game { game_of(shelf_with(saved), saved.city) }
 

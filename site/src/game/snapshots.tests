@@ -1,16 +1,10 @@
-import ../helpers { shelf_from, shelf_with }
+import ../helpers { played, shelf_from, shelf_with }
 import ./opening { loss_of, step_of }
 import ./saves { SavedGame, Saves }
 import ./shelf { Shelf }
 
-// Some sand has spilled, the Colonnade stands and the Harbour is held.
-fn played() -> Snapshot {
-  var game = Game(:aubade)
-  for notch in [90, 6] {
-    game.shake(game.figure(notch, []), 120)
-    game.settle()
-  }
-
+fn a_step() -> Snapshot {
+  var game = played()
   game.set_holds([:harbour])
   Snapshot { game, clamps: [90, 30] }
 }
@@ -23,14 +17,14 @@ fn keeping(step: Str) -> Shelf {
 }
 
 test "a kept step comes back with every grain just where it was, in its own city alone" {
-  step = played()
+  step = a_step()
   expect step.game.tally().spilled > 0 and step.game.tally().built > 0
   stored = keeping(step.written().text())
   expect step_of(stored, :aubade) == step and step_of(stored, :cantilena) is none
 }
 
 test "a save from before steps were kept has none" {
-  text = json.encode(Saves { games: [SavedGame(played().game)] })
+  text = json.encode(Saves { games: [SavedGame(a_step().game)] })
   expect not text.contains("step") and step_of(shelf_from(text), :aubade) is none
 }
 
@@ -40,7 +34,7 @@ fn expect_to_be_dropped(step: Str) {
 }
 
 test "a kept step that breaks a rule about sand is dropped" {
-  var saved = played().saved()
+  var saved = a_step().saved()
   loose = saved.grains.find_where(grain => grain.2 == :loose) else panic("none is loose")
   built = saved.grains.find_where(grain => grain.2 is :built(_)) else panic("none is built in")
   match each(0..9) {
@@ -64,14 +58,14 @@ test "a kept step of another city is dropped" {
 }
 
 test "a kept step that can't be read is dropped" {
-  text = played().written().json()
+  text = a_step().written().json()
   expect_to_be_dropped(each("null", "7", `"step"`, "[]", `{}`))
   (good, bad) = each(("aubade", "atlantis"), ("colonnade", "castle"), (`"ticks":`, `"ticks":-`))
   expect_to_be_dropped(text.replace(good, bad))
 }
 
 test "a city that starts afresh doesn't get the step of its bad save" {
-  var saved = keeping(played().written().text()).stored.games[0]
+  var saved = keeping(a_step().written().text()).stored.games[0]
   saved.loose.truncate(5999)
   stored = shelf_with(saved)
   expect loss_of(stored, :aubade) == :unusable and step_of(stored, :aubade) is none
@@ -80,18 +74,18 @@ test "a city that starts afresh doesn't get the step of its bad save" {
 test "a kept step goes without clamps that couldn't be set, and holds that mean nothing" {
   clamps: List<Int> = each([10, 30, 50], [30, 31], [120], [-1])
   saved = SavedSnapshot {
-    ..played().saved(),
+    ..a_step().saved(),
     clamps,
     held: ["castle", "gate", "colonnade", "harbour"],
   }
 
-  expect step_of(keeping(json.encode(saved)), :aubade) == Snapshot { ..played(), clamps: [] }
+  expect step_of(keeping(json.encode(saved)), :aubade) == Snapshot { ..a_step(), clamps: [] }
 }
 
 test "a building that has its sand in a kept step stands, unless it's held" {
   held: List<Text> = each([], ["rotunda"])
   grains = List.filled(6000, (0.0, 0.0, Fate.loose))
-  saved = SavedSnapshot { ..played().saved(), grains, raised: [], held }
+  saved = SavedSnapshot { ..a_step().saved(), grains, raised: [], held }
   step = step_of(keeping(json.encode(saved)), :aubade) else panic("it was dropped")
   expect step.game.raised.has(:rotunda) == held.is_empty()
 }
