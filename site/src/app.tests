@@ -68,6 +68,16 @@ test "a stroke ends when the tab is left" {
   expect counts(tab) == left_at
 }
 
+test "a stroke doesn't carry on in another city, or behind the help" {
+  tab = open_studio()
+  tab.key_down("space")
+  wait(250ms)
+  tab.click(each("Cantilena", "How to play"))
+  resting = counts(tab)
+  wait(500ms)
+  expect counts(tab) == resting
+}
+
 test "a second finger doesn't take the bow, and an interrupted touch lifts it" {
   set_time_limit(2m)
   tab = open_studio()

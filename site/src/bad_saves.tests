@@ -1,5 +1,5 @@
 import json
-import test_tabs { BrowserTab, wait }
+import test_tabs { BrowserTab, open_blank_tab, wait }
 import ./game/cities { City }
 import ./game/game { Game }
 import ./game/saves { SavedGame, Saves }
@@ -37,6 +37,13 @@ test "a save with a grain missing is reported, in its own city alone, until a st
   expect not speaks_of_a_save(tab)
   tab.reload()
   expect not speaks_of_a_save(tab)
+}
+
+test "a save that can't be read gives a fresh plate" {
+  tab = open_blank_tab()
+  tab.store(:local, "saves", `{"city": 7`)
+  tab.visit("/")
+  expect ledger(tab) == ["6,000", "0", "0"]
 }
 
 test "stored text that can't be read is reported" {

@@ -7,14 +7,23 @@ import ./game/opening
 import ./game/saves { SavedGame, Saves }
 import ./game/shelf { Shelf }
 import ./helpers {
-  after_one, after_two, caption, carillon_bowed, held, lying, open_small_studio, open_studio,
-  poured, saves_in, stroke, toggle_hold,
+  after_one, after_two, caption, carillon_bowed, held, ledger, lying, open_small_studio,
+  open_studio, poured, saves_in, stroke, toggle_hold,
 }
 
 with test_tabs
 
 fn has_notice(tab: BrowserTab) -> Bool {
   tab.is_visible("Your changes couldn't be saved on this device.")
+}
+
+test "play goes on when the browser's storage is full" {
+  tab = open_studio()
+  tab.set_storage_full(true)
+  stroke(tab, 6, 2s)
+  tab.click("Carillon")
+  tab.click("Aubade")
+  expect ledger(tab) == ["5,350", "650", "0"]
 }
 
 // There's room again afterward.

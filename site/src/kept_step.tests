@@ -6,8 +6,8 @@ import ./game/shelf { Shelf }
 import ./game/snapshots { SavedSnapshot }
 import ./helpers {
   after_one, after_two, bow_two_strokes, caption, carillon_bowed, drag, has_clamps, held,
-  is_clamp_drawn, ledger, load_save, lying, open_studio, poured, saves_in, solution_of,
-  start_stroke, stranded, stroke, toggle_hold,
+  is_clamp_drawn, ledger, load_save, lying, open_small_studio, open_studio, poured, saves_in,
+  solution_of, space_for, start_stroke, stranded, stroke, strokes_saved, toggle_hold,
 }
 import ./plate/rim
 import ./scene/clamps { resting_places }
@@ -84,6 +84,17 @@ test "a stroke isn't the kept step until it ends, though a clamp and a hold are 
   tab.reload()
   tab.click("Undo")
   expect lying(tab) == after_two and has_clamps(tab, "0 clamps") and held(tab).is_empty()
+}
+
+test "a city that's started again is still fresh after a reload, which keeps just that step" {
+  tab = open_studio()
+  stroke(tab, 6, 2s)
+  for button in ["Start again", "Clear the plate"] { tab.click(button) }
+  expect tab.is_enabled("Undo")
+  tab.reload()
+  expect ledger(tab) == ["6,000", "0", "0"]
+  tab.click("Undo")
+  expect ledger(tab) == ["5,350", "650", "0"] and tab.is_disabled("Undo")
 }
 
 test "Start again is kept as a step, with the holds and clamps that it took off" {
@@ -169,6 +180,17 @@ test "new steps go on top of the kept one" {
   expect lying(tab) == after_two
   tab.click("Undo")
   expect lying(tab) == after_one and tab.is_disabled("Undo")
+}
+
+test "the kept step counts among the 60" {
+  set_time_limit(10m)
+  (new_steps, strokes_left) = each((59, 0), (60, 1))
+  tab = open_small_studio(window: :upright)
+  space_for(tab, 250ms)
+  tab.reload()
+  for _ in 0..new_steps { space_for(tab, 250ms) }
+  for _ in 0..60 { tab.press("ctrl+z") }
+  expect strokes_saved(tab) == strokes_left and tab.is_disabled("Undo")
 }
 
 test "after the kept step is undone, the same stroke gives the same result" {

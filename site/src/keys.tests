@@ -1,12 +1,10 @@
-import test_tabs { BrowserTab, css, wait }
-import ./helpers {
-  counts, held, hold_button, ledger, lying, open_small_studio, open_studio, plate, poured,
-  space_for, stroke, toggle_hold,
-}
+// The keys that How to play lists. Space has its own tests.
+import test_tabs { BrowserTab, wait }
+import ./helpers { counts, ledger, open_small_studio, open_studio, plate, space_for, stroke }
 
 with test_tabs
 
-test "the arrows move the bow, C and X work the clamps, and Space bows" {
+test "the arrows move the bow, and C and X work the clamps" {
   tab = open_studio()
   for key in ["up", "up", "c", "down"] { tab.press(key) }
   expect tab.name_of(plate()) == "The plate, with the bow on the Star and 1 clamp set"
@@ -40,57 +38,4 @@ test "a key that's held goes on moving the bow, but does anything else just once
   pressed_once = all_that_shows(tab)
   for _ in 0..7 { tab.key_repeat(down[down.size - 1]) }
   expect (all_that_shows(tab) != pressed_once) == (command.id is :step(_))
-}
-
-test "undoing in the middle of a stroke ends it, though Space is still held" {
-  tab = open_studio()
-  tab.key_down("space")
-  wait(1s)
-  expect lying(tab) != poured
-  tab.press("ctrl+z")
-  tab.key_repeat("space")
-  wait(500ms)
-  tab.key_up("space")
-  expect lying(tab) == poured and tab.is_disabled("Undo")
-}
-
-test "Space presses a button that has the focus, and doesn't bow" {
-  tab = open_studio()
-  tab.focus("From above")
-  space_for(tab, 500ms)
-  expect tab.attribute("From above", "aria-pressed") == "true" and tab.is_disabled("Undo")
-}
-
-test "a stroke doesn't carry on in another city, or behind the help" {
-  tab = open_studio()
-  tab.key_down("space")
-  wait(250ms)
-  tab.click(each("Cantilena", "How to play"))
-  resting = counts(tab)
-  wait(500ms)
-  expect counts(tab) == resting
-}
-
-test "Space works a toggle that has the focus, and the game's keys outlast that toggle" {
-  set_time_limit(2m)
-  tab = open_studio()
-  tab.press_in(hold_button(:colonnade), "space")
-  expect held(tab) == ["Colonnade"] and tab.is_disabled("Undo")
-  stroke(tab, 6, 2s)
-  tab.press_in(hold_button(:colonnade), "space")
-  expect counts(tab)[0] == "raised"
-  tab.press("ctrl+z")
-  expect held(tab) == ["Colonnade"]
-}
-
-test "Space that's held for the bow doesn't press a toggle that takes the focus meanwhile" {
-  set_time_limit(2m)
-  tab = open_studio()
-  tab.key_down("space")
-  wait(1s)
-  toggle_hold(tab, :colonnade)
-  for _ in 0..each(0, 3) { tab.key_repeat("space") }
-  wait(1s)
-  tab.key_up("space")
-  expect held(tab) == ["Colonnade"] and counts(tab)[0] == "873 of 650"
 }

@@ -1,8 +1,8 @@
 // Whether Space bows or presses a button.
 import test_tabs { BrowserTab, css, wait }
 import ./helpers {
-  after_one, after_two, bow_two_strokes, buttons, finished, held, load_save, lying,
-  open_small_studio, open_studio, point_to, space_for, stroke, strokes_saved, toggle_hold,
+  after_one, after_two, bow_two_strokes, buttons, counts, finished, held, hold_button, load_save,
+  lying, open_small_studio, open_studio, point_to, space_for, stroke, strokes_saved, toggle_hold,
 }
 import ./plate/rim
 
@@ -15,6 +15,13 @@ fn tab_to(tab: BrowserTab, button: Str) {
   }
 
   panic("Tab never reaches {button}")
+}
+
+test "Space presses a button that has the focus, and doesn't bow" {
+  tab = open_studio()
+  tab.focus("From above")
+  space_for(tab, 500ms)
+  expect tab.attribute("From above", "aria-pressed") == "true" and tab.is_disabled("Undo")
 }
 
 test "after a click on Undo, Space bows the stroke again" {
@@ -170,6 +177,30 @@ test "Space presses a dialog's button after a stroke, even one that was let go i
   tab.click("How to play")
   tab.press("space")
   expect tab.count(css("dialog")) == 0
+}
+
+test "Space works a toggle that has the focus, and the game's keys outlast that toggle" {
+  set_time_limit(2m)
+  tab = open_studio()
+  tab.press_in(hold_button(:colonnade), "space")
+  expect held(tab) == ["Colonnade"] and tab.is_disabled("Undo")
+  stroke(tab, 6, 2s)
+  tab.press_in(hold_button(:colonnade), "space")
+  expect counts(tab)[0] == "raised"
+  tab.press("ctrl+z")
+  expect held(tab) == ["Colonnade"]
+}
+
+test "Space that's held for the bow doesn't press a toggle that takes the focus meanwhile" {
+  set_time_limit(2m)
+  tab = open_studio()
+  tab.key_down("space")
+  wait(1s)
+  toggle_hold(tab, :colonnade)
+  for _ in 0..each(0, 3) { tab.key_repeat("space") }
+  wait(1s)
+  tab.key_up("space")
+  expect held(tab) == ["Colonnade"] and counts(tab)[0] == "873 of 650"
 }
 
 test "Enter still presses a button that was clicked" {

@@ -1,111 +1,17 @@
+// Two tabs that play at once, and a tab that has fallen behind another.
 import json
-import test_tabs { BrowserTab, css, open_blank_tab, wait }
+import test_tabs { BrowserTab, wait }
+import ./game/game { Game }
 import ./game/revisions { keep, revision_of }
 import ./game/saves { SavedGame, Saves }
 import ./helpers {
-  after_strokes, at_the_brink, caption, counts, has_clamps, ledger, load_save, lying,
-  open_small_studio, open_studio, point_to, poured, saves_in, space_for, start_stroke, stroke,
-  strokes_saved,
+  after_strokes, caption, counts, has_clamps, ledger, open_small_studio, open_studio, point_to,
+  saves_in, start_stroke, stroke, strokes_saved,
 }
+import ./plate/rim
 import ./scene/clamps { resting_places }
 
 with test_tabs
-
-test "each city keeps its own sand, even after a reload" {
-  tab = open_studio()
-  stroke(tab, 6, 2s)
-  tab.click("Carillon")
-  expect ledger(tab) == ["7,000", "0", "0"] and counts(tab).size == 8
-  tab.reload()
-  expect ledger(tab) == ["7,000", "0", "0"]
-  tab.click("Aubade")
-  expect ledger(tab) == ["5,350", "650", "0"] and counts(tab)[0] == "raised"
-}
-
-test "a reload in the middle of a stroke keeps that stroke" {
-  set_time_limit(2m)
-  tab = open_studio()
-  start_stroke(tab, 6)
-  wait(2s)
-  tab.reload()
-  expect ledger(tab) == ["5,350", "650", "0"]
-}
-
-test "a save that can't be read gives a fresh plate" {
-  tab = open_blank_tab()
-  tab.store(:local, "saves", `{"city": 7`)
-  tab.visit("/")
-  expect ledger(tab) == ["6,000", "0", "0"]
-}
-
-test "play goes on when the browser's storage is full" {
-  tab = open_studio()
-  tab.set_storage_full(true)
-  stroke(tab, 6, 2s)
-  tab.click("Carillon")
-  tab.click("Aubade")
-  expect ledger(tab) == ["5,350", "650", "0"]
-}
-
-test "Undo takes back a stroke and the building that it raised, for good" {
-  tab = open_studio()
-  stroke(tab, 6, 2s)
-  expect caption(tab) == "You’ve raised the Colonnade. The weight bends every figure."
-  tab.click("Undo")
-  expect lying(tab) == poured and tab.is_disabled("Undo")
-  expect caption(tab).starts_with("Press and hold")
-  tab.reload()
-  expect ledger(tab) == ["6,000", "0", "0"]
-}
-
-test "a click that's too quick to move the sand isn't a stroke" {
-  tab = open_studio()
-  stroke(tab, 6, 0s)
-  expect tab.is_disabled("Undo") and caption(tab).starts_with("Press and hold")
-}
-
-test "starting again can be undone, but Undo doesn't reach into another city" {
-  tab = open_studio()
-  stroke(tab, 6, 2s)
-  for button in ["Start again", "Clear the plate"] { tab.click(button) }
-  expect ledger(tab) == ["6,000", "0", "0"]
-  tab.click("Undo")
-  expect ledger(tab) == ["5,350", "650", "0"]
-  tab.click("Cantilena")
-  expect tab.is_disabled("Undo")
-}
-
-test "a city that's started again is still fresh after a reload, which keeps just that step" {
-  tab = open_studio()
-  stroke(tab, 6, 2s)
-  for button in ["Start again", "Clear the plate"] { tab.click(button) }
-  expect tab.is_enabled("Undo")
-  tab.reload()
-  expect ledger(tab) == ["6,000", "0", "0"]
-  tab.click("Undo")
-  expect ledger(tab) == ["5,350", "650", "0"] and tab.is_disabled("Undo")
-}
-
-test "Undo goes back 60 steps and no further, and Start again is one of them" {
-  set_time_limit(5m)
-  tab = open_small_studio(window: :upright)
-  for _ in 0..61 { space_for(tab, 250ms) }
-  expect strokes_saved(tab) == 61
-  for button in ["Start again", "Clear the plate"] { tab.click(button) }
-  for _ in 0..60 { tab.press("ctrl+z") }
-  expect strokes_saved(tab) == 2 and tab.is_disabled("Undo")
-}
-
-test "the kept step counts among the 60" {
-  set_time_limit(10m)
-  (new_steps, strokes_left) = each((59, 0), (60, 1))
-  tab = open_small_studio(window: :upright)
-  space_for(tab, 250ms)
-  tab.reload()
-  for _ in 0..new_steps { space_for(tab, 250ms) }
-  for _ in 0..60 { tab.press("ctrl+z") }
-  expect strokes_saved(tab) == strokes_left and tab.is_disabled("Undo")
-}
 
 test "when two tabs bow the same city at once, both go on from the stroke that ends first" {
   set_time_limit(2m)
@@ -250,33 +156,4 @@ test "a tab that slept through another city's save doesn't erase it" {
   tab.reload()
   tab.click("Carillon")
   expect carillon.tally().spilled > 0 and ledger(tab)[2] == "{carillon.tally().spilled}"
-}
-
-test "the page says so as soon as there's too little sand left" {
-  tab = open_studio()
-  load_save(tab, at_the_brink(0))
-  expect tab.texts(css(".spare")) == ["0 to spare"] and not caption(tab).starts_with("Too much")
-  start_stroke(tab, 18)
-  wait(500ms)
-  expect caption(tab) == "Too much sand has spilled to finish this city. Lift the bow."
-  tab.pointer_up()
-  loose = ledger(tab)[0].replace(",", "").to_int() else panic("it isn't a number")
-  expect tab.texts(css(".spare")) == ["{(2060 - loose).with_commas()} too few to finish"]
-  expect caption(tab) == "Too much sand has spilled to finish this city. Undo, or start again."
-  tab.click("Undo")
-  expect tab.texts(css(".spare")) == ["0 to spare"]
-}
-
-test "a lost city doesn't offer an Undo that has been forgotten" {
-  lost = SavedGame {
-    ..SavedGame(Game(:aubade)),
-    loose: [],
-    spilled: List.filled(6000, (i16(0), i16(10010))),
-    ticks: 60,
-  }
-
-  tab = open_studio()
-  load_save(tab, lost)
-  expect tab.is_disabled("Undo") and tab.is_enabled("Start again")
-  expect caption(tab) == "Too much sand has spilled to finish this city. Start again."
 }
