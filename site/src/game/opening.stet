@@ -46,7 +46,7 @@ pub fn step_of(shelf: Shelf, city: City) -> Snapshot? {
     step.game.city == city and step.game.is_settled() and tools.can_be_set(step.clamps)
   }
 
-  claim if not shelf.is_unreadable and loss_of(shelf, city) is not none { result is none }
+  claim if shelf.save_of(city)?.game() is none { result is none }
 
   saved = try shelf.save_of(city)
   step = try saved.step

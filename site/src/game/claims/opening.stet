@@ -3,13 +3,13 @@ part of opening
 
 pub proof fn no_save_is_dropped_without_a_word(shelf: Shelf, city: City) {
   claim if shelf.is_unreadable { loss_of(shelf, city) == :unreadable }
-  claim if not shelf.is_unreadable
-      and shelf.save_of(city) is some(saved)
-      and game_of(shelf, city) returns opened {
-    if loss_of(shelf, city) == :unusable {
-      opened.raised.is_empty() and opened.ticks == 0
+  claim if shelf.save_of(city) is some(saved) and game_of(shelf, city) returns opened {
+    if saved.game() is none {
+      (shelf.is_unreadable or loss_of(shelf, city) == :unusable)
+        and opened.raised.is_empty()
+        and opened.ticks == 0
     } else {
-      loss_of(shelf, city) is none
+      (shelf.is_unreadable or loss_of(shelf, city) is none)
         and opened.raised.size >= saved.raised.size
         and opened.raised[..saved.raised.size] == saved.raised
         and opened.ticks == saved.ticks
